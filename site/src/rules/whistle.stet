@@ -1,0 +1,130 @@
+// The tube and its holes. Every measurement is in tenths of a millimeter, and positions are
+// measured from the window, where the breath strikes the edge.
+
+pub const max_holes = 7
+pub const bore_radius = 70
+pub const min_length = 2000
+pub const max_length = 4000
+pub const min_radius = 15
+pub const max_radius = 55
+
+// The mouthpiece grips this much of the tube, so no hole reaches into it.
+pub const head_length = 600
+
+// This much metal is always left between two holes, and between the last hole and the foot.
+pub const min_gap = 20
+
+pub type Length = Int where min_length <= it <= max_length
+pub type Radius = Int where min_radius <= it <= max_radius
+pub type Position = Int where 0 <= it <= max_length
+pub type Refusal = no_fingers_left | off_the_tube | too_close
+
+pub data Hole { position: Position, radius: Radius }
+
+pub fn Hole.near_edge(self) -> Int { @position - @radius }
+pub fn Hole.far_edge(self) -> Int { @position + @radius }
+
+// The holes are in order, from the mouthpiece to the foot.
+pub type Whistle { pub readonly length: Length, pub readonly holes: List<Hole> }
+  claim @holes.size <= max_holes
+  claim every hole in @holes { is_on_tube(hole, @length) }
+  claim every later in 0..@holes.size {
+    every earlier in 0..later { comes_before(@holes[earlier], @holes[later]) }
+  }
+
+fn is_on_tube(hole: Hole, length: Length) -> Bool {
+  head_length <= hole.near_edge() and hole.far_edge() + min_gap <= length
+}
+
+fn comes_before(first: Hole, second: Hole) -> Bool {
+  first.far_edge() + min_gap <= second.near_edge()
+}
+
+// This says from scratch what the order of the holes is for: no spot lies in two of them.
+pub proof fn holes_never_overlap(whistle: Whistle, spot: Int) {
+  claim every i, a in whistle.holes {
+    every j, b in whistle.holes {
+      if (spot - a.position).abs() <= a.radius and (spot - b.position).abs() <= b.radius { i == j }
+    }
+  }
+}
+
+pub fn Whistle.plain(length: Length) -> Whistle {
+  claim result.length == length and result.holes.is_empty()
+
+  Whistle { length, holes: [] }
+}
+
+// Returns the new hole's index.
+pub fn Whistle.drill(edit self, hole: Hole) -> Size {
+  spec is_clear = every other in old @holes {
+    (other.position - hole.position).abs() >= other.radius + hole.radius + min_gap
+  }
+
+  claim succeeds == (old @holes.size < max_holes and is_on_tube(hole, @length) and is_clear)
+  claim if fails { identical(self, old self) }
+  claim if succeeds {
+    result <= old @holes.size and @holes == (old @holes)[..result] + [hole] + (old @holes)[result..]
+  }
+
+  claim @length == old @length
+
+  if @holes.size == max_holes { fail Refusal.no_fingers_left }
+  if not is_on_tube(hole, @length) { fail Refusal.off_the_tube }
+  index = @holes.find_where(other => not comes_before(other, hole)) else @holes.size
+  if index < @holes.size and not comes_before(hole, @holes[index]) { fail Refusal.too_close }
+  @holes.insert(index, hole)
+  index
+}
+
+pub fn Whistle.plug(edit self, index: Size) {
+  require index < @holes.size
+  claim @holes == (old @holes)[..index] + (old @holes)[index + 1..] and @length == old @length
+
+  _ = @holes.remove(index)
+}
+
+// The stretch of tube that a hole has to stay in, given its neighbors.
+fn Whistle.room_for(self, index: Size) -> (Int, Int) {
+  require index < @holes.size
+
+  start = if index == 0 { head_length } else { @holes[index - 1].far_edge() + min_gap }
+  end = if index + 1 == @holes.size { @length } else { @holes[index + 1].near_edge() }
+  (start, end - min_gap)
+}
+
+// Slides a hole toward a position, and stops it at whatever is in the way.
+pub fn Whistle.move(edit self, index: Size, position: Int) {
+  require index < @holes.size
+  claim @has_changed_only(index, old self) and @holes[index].radius == (old @holes)[index].radius
+
+  (start, end) = @room_for(index)
+  radius = @holes[index].radius
+  @holes[index].position = position.clamp(start + radius, end - radius)
+}
+
+// Widens or narrows a hole about its center, as far as there's room.
+pub fn Whistle.resize(edit self, index: Size, radius: Int) {
+  require index < @holes.size
+  claim @has_changed_only(index, old self)
+  claim @holes[index].position == (old @holes)[index].position
+
+  (start, end) = @room_for(index)
+  position = @holes[index].position
+  widest = min(max_radius, min(position - start, end - position))
+  @holes[index].radius = radius.clamp(min_radius, widest)
+}
+
+spec fn Whistle.has_changed_only(self, index: Int, before: Whistle) -> Bool {
+  @length == before.length
+    and @holes.size == before.holes.size
+    and every i, hole in @holes { i == index or hole == before.holes[i] }
+}
+
+// Changes the tube's length, but never cuts into a hole.
+pub fn Whistle.cut(edit self, length: Int) {
+  claim @holes == old @holes
+
+  needed = if @holes.last() is some(last) { last.far_edge() + min_gap } else { 0 }
+  @length = length.clamp(max(min_length, needed), max_length)
+}
