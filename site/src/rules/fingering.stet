@@ -1,0 +1,47 @@
+// A fingering says which holes are covered, starting from the mouthpiece.
+pub type Fingering = List<Bool>
+
+// Lists each combination of open and covered holes exactly once.
+pub fn all(hole_count: Size) -> List<Fingering> {
+  claim every fingering in result { fingering.size == hole_count }
+  claim every wanted: Fingering {
+    if wanted.size == hole_count { result.has(wanted) }
+  }
+
+  claim every later in 0..result.size {
+    every earlier in 0..later { result[earlier] != result[later] }
+  }
+
+  if hole_count == 0 { return [[]] }
+  shorter = all(hole_count - 1)
+  covered = shorter.map(rest => [true] + rest)
+  open = shorter.map(rest => [false] + rest)
+
+  // Any fingering is a first finger, followed by one of the shorter fingerings.
+  prove every wanted: Fingering {
+    if wanted.size == hole_count { covered.has(wanted) or open.has(wanted) }
+  } by {
+    if wanted.size == hole_count {
+      prove shorter.has(wanted[1..])
+      prove wanted == [wanted[0]] + wanted[1..]
+    }
+  }
+
+  covered + open
+}
+
+// The ordinary kind of fingering, which covers the first few holes and leaves the rest open.
+pub fn plain(covered_count: Size, hole_count: Size) -> Fingering {
+  List.filled_by(hole_count, hole => hole < covered_count)
+}
+
+// How many holes are covered beyond an open one. A fingering that has any is an odd one, which
+// players call a cross fingering.
+pub fn oddness(fingering: [Bool]) -> Size {
+  first_open = fingering.find(false) else return 0
+  fingering[first_open..].count(is_covered => is_covered)
+}
+
+pub fn spelled(fingering: [Bool]) -> Text {
+  fingering.map(is_covered => if is_covered { "●" } else { "○" }).join("")
+}
