@@ -1,0 +1,79 @@
+import ./samples { Plan, drilled, fingers, from_bits, tin_whistle }
+
+// This checks the model another way. It carries the pressure and its slope down from the window by
+// transfer matrices, and a resonance is where the pressure that reaches the far end is zero.
+fn pressure_at_far_end(built: Whistle, fingering: [Bool], cents: Pitch) -> F64 {
+  k = tau * pitch.hertz(cents) / 345_000.0
+  var at = -24.0, pressure = 0.0, slope = 1.0
+  for i, hole in built.holes {
+    turn = k * (F64(hole.position) / 10.0 - at)
+    (pressure, slope) =
+      (pressure * turn.cos() + slope * turn.sin(), slope * turn.cos() - pressure * turn.sin())
+    radius = F64(hole.radius) / 10.0
+    area = radius * radius / 49.0
+    slope += pressure * (if fingering[i] { -area * k } else { area / (1.0 + 1.5 * radius) / k })
+    at = F64(hole.position) / 10.0
+  }
+
+  last_turn = k * (F64(built.length) / 10.0 + 4.27 - at)
+  pressure * last_turn.cos() + slope * last_turn.sin()
+}
+
+test "every pitch is within a cent of a resonance" (plan: Plan, bits: u8, register: Register) {
+  built = plan.build()
+  fingering = from_bits(bits, built)
+  found = pitch_of(built, fingering, register)
+  flat = pressure_at_far_end(built, fingering, found - 1)
+  sharp = pressure_at_far_end(built, fingering, found + 1)
+  expect flat * sharp <= 0.0
+}
+
+test "a hard breath always gives a higher note" (plan: Plan, bits: u8) {
+  built = plan.build()
+  fingering = from_bits(bits, built)
+  expect pitch_of(built, fingering, :upper) > pitch_of(built, fingering, :lower)
+}
+
+test "opening a hole never lowers the lowest resonance" (plan: Plan, bits: u8, opened: u8) {
+  built = plan.build()
+  before = AirColumn(built, from_bits(bits, built)).resonance(1)
+  after = AirColumn(built, from_bits(bits & ~opened, built)).resonance(1)
+  expect after.wavenumber >= before.wavenumber * 0.999_99
+}
+
+test "a plain tube holds half a wave, and overblows by an exact octave" {
+  // 345,000 / (2 × (300 + 24 + 4.27)) is 525.5 Hz.
+  tube = Whistle.plain(3000)
+  expect pitch_of(tube, [], :lower) == 7207
+  expect pitch_of(tube, [], :upper) == 7207 + 1200
+}
+
+test "a tin whistle plays its scale, and its well-known cross fingerings" {
+  spellings = [
+    "xxxxxx", "xxxxxo", "xxxxoo", "xxxooo", "xxoooo", "xooooo", "oooooo", "xxoxxx", "oxxooo",
+  ]
+  in_register = spellings.map(spelling => pitch_of(tin_whistle(), fingers(spelling), :lower))
+  expect in_register.map(found => pitch.name(found))
+    == ["D5", "E5", "F♯5", "G5", "A5", "B5", "C♯6", "G♯5", "C6"]
+  expect pitch.describe(pitch_of(tin_whistle(), fingers("xxxooo"), :upper)) == "G6 −13¢"
+}
+
+test "an open hole gets sharper as it widens, or nears the mouthpiece" {
+  [usual, wider, nearer] = [(2000, 30), (2000, 40), (1900, 30)].map(hole => {
+    pitch_of(drilled(2650, [hole]), [false], :lower)
+  }) else panic("there are three")
+
+  expect wider > usual and nearer > usual
+}
+
+test "a wide hole by the mouthpiece sounds the short pipe above it, and not the long one below" {
+  expect pitch_of(drilled(2650, [(700, 50)]), [false], :lower) > 7400 + 1200
+}
+
+test "the wave is strong above the first open hole, and dies away below it" {
+  wave = wave_of(tin_whistle(), fingers("xxoooo"), :lower)
+  expect wave.pressure_at(74.0).abs() > 3.0 * wave.pressure_at(180.0).abs()
+  expect wave.pressure_at(-24.0).abs() < 0.001 * wave.pressure_at(74.0).abs()
+  overblown = wave_of(tin_whistle(), fingers("xxxxxx"), :upper)
+  expect overblown.pressure_at(50.0) * overblown.pressure_at(200.0) < 0.0
+}
