@@ -1,0 +1,28 @@
+import test_tabs { css, open_tab }
+import ./steps { aim_at, drill_at, hole_notes }
+
+with test_tabs
+
+test "the page starts with a plain tube, and a click drills the hole that was foretold" {
+  tab = open_tab("/")
+  expect tab.is_visible("Click the brass to drill your first hole")
+  expect hole_notes(tab).is_empty()
+  aim_at(tab, 218.0)
+  expect tab.texts(css(".preview")) == ["E5 +7¢ at 218.0 mm"]
+  drill_at(tab, 218.0)
+  expect hole_notes(tab) == ["E5"] and tab.texts(css(".hole .cents")) == ["+7¢"]
+}
+
+test "a hole that doesn't fit is refused, with the reason" {
+  tab = open_tab("/")
+  drill_at(tab, 30.0)
+  expect tab.is_visible("A hole has to fit on the bare brass.")
+  drill_at(tab, 200.0)
+  drill_at(tab, 207.0)
+  expect tab.is_visible("That's too close to another hole.")
+  expect hole_notes(tab).size == 1
+  for i in 0..7 { drill_at(tab, 80.0 + 15.0 * F64(i)) }
+
+  expect tab.is_visible("Seven holes is the most. Plug one to drill another.")
+  expect hole_notes(tab).size == 7
+}

@@ -1,0 +1,17 @@
+// Steps and questions that the page tests share.
+import test_tabs { BrowserTab, css }
+
+pub const bench = css("#bench")
+
+// Points at the first tube, which is 265.5 mm long and drawn from x = 100 to 980.
+pub fn aim_at(tab: BrowserTab, millimeters: F64, above: F64 = 0.0) {
+  tab.point_at(bench, 100.0 + millimeters * 880.0 / 265.5, 96.0 - above)
+}
+
+pub fn drill_at(tab: BrowserTab, millimeters: F64) {
+  aim_at(tab, millimeters)
+  tab.pointer_down()
+  tab.pointer_up()
+}
+
+pub fn hole_notes(tab: BrowserTab) -> List<Text> { tab.texts(css(".hole .note")) }

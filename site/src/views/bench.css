@@ -1,0 +1,25 @@
+svg { display: block; width: 100%; user-select: none; }
+svg.aiming { cursor: crosshair; }
+text { text-anchor: middle; }
+
+.invitation { fill: var(--brass); font: italic 22px var(--font-heading); }
+
+.opening { fill: #120d05; stroke: #fdf0bd; stroke-opacity: 0.55; stroke-width: 1.2; }
+.leader { fill: none; stroke: var(--chalk-dim); opacity: 0.55; }
+.note { fill: var(--chalk); font-size: 18px; font-weight: 600; }
+.cents { fill: var(--chalk-dim); font-size: 13px; }
+
+.selected .opening { stroke: var(--air); stroke-opacity: 1; stroke-width: 3; }
+.selected .leader { stroke: var(--air); opacity: 1; }
+.selected .note { fill: var(--air); }
+
+.preview { pointer-events: none; }
+.preview circle { fill: #120d05; fill-opacity: 0.3; stroke: #120d05; stroke-dasharray: 4 3; }
+.preview rect { fill: var(--chalk); }
+.preview text { fill: var(--slate); font-size: 13px; font-weight: 600; }
+
+@media (width < 40rem) {
+  .invitation { font-size: 36px; }
+  .note { font-size: 27px; translate: 0 14px; }
+  .cents { display: none; }
+}

@@ -1,0 +1,94 @@
+// The whistle seen from above, where holes are drilled.
+import ../rules/acoustics { pitch_of }
+import ../rules/fingering
+import ../rules/pitch { Pitch }
+import ../rules/whistle { Whistle }
+import ../state/workshop
+import ./drawing { Scale, in_millimeters }
+import ./tube { Ruler, Tube }
+
+const height = 176.0
+const label_gap = 62.0
+
+// How far from the middle of the tube a click still drills it.
+const reach = 40.0
+
+// Where on the tube the pointer is hovering.
+var aim: Int? = none
+
+live scale = Scale { length: workshop.current.length }
+
+live label_xs =
+  drawing.spread(workshop.current.holes.map(hole => @scale.x_of(hole.position)), label_gap)
+
+// The note that a hole is for, which sounds when it's the first one that's open.
+fn pitch_at(built: Whistle, index: Size) -> Pitch {
+  pitch_of(built, fingering.plain(index, built.holes.size), :lower)
+}
+
+fn position_under(event: PointerEvent) -> Int? {
+  zoom = drawing.width / event.width
+  if (event.y * zoom - tube.middle_y).abs() > reach { return none }
+  @scale.position_at(event.x * zoom)
+}
+
+pub view Bench() {
+  <svg
+    id="bench"
+    viewBox="0 0 {drawing.width} {height}"
+    role="group"
+    aria-label="The whistle, from above"
+    class.aiming={@aim is not none}
+    on.pointermove={@aim = if event.touch { none } else { position_under(event) }}
+    on.pointerleave={@aim = none}
+    on.click={if position_under(event) is some(position) { workshop.drill(position) }}
+  >
+    <Tube scale={@scale}/>
+    <Ruler scale={@scale}/>
+    for index, hole in workshop.current.holes key index {
+      <DrilledHole index={index} hole={hole}/>
+    }
+    if @aim is some(position) {
+      <Preview position={position}/>
+    } else if workshop.current.holes.is_empty() {
+      <text class="invitation" x="640" y="44">"Click the brass to drill your first hole"</text>
+    }
+  </svg>
+}
+
+view DrilledHole(index: Size, hole: whistle.Hole) {
+  x = @scale.x_of(hole.position)
+  radius = @scale.size_of(hole.radius)
+  label_x = @label_xs.get(index) else x
+
+  if index >= workshop.current.holes.size { return }
+
+  sounded = pitch_at(workshop.current, index)
+
+  <g class="hole" class.selected={workshop.selected == index}>
+    <path class="leader" d="M {label_x} 44 L {x} 58 V {tube.middle_y - radius}"/>
+    <text class="note" x={label_x} y="22">{pitch.name(sounded)}</text>
+    <text class="cents" x={label_x} y="38">{pitch.tuning(sounded)}</text>
+    <circle class="opening" cx={x} cy={tube.middle_y} r={radius}/>
+  </g>
+}
+
+// The note that a hole here would give, or none if it can't be drilled.
+fn foretell(position: Int) -> Pitch? {
+  var tried = copy workshop.current
+  index = tried.drill(workshop.hole_at(position)) catch _ { return none }
+  pitch_at(tried, index)
+}
+
+view Preview(position: Int) {
+  sounded = foretell(position) else return
+  x = @scale.x_of(position)
+
+  <g class="preview">
+    <circle cx={x} cy={tube.middle_y} r={@scale.size_of(workshop.bit_radius)}/>
+    <g transform="translate({min(x, drawing.width - 84.0)} 158)">
+      <rect x="-82" y="-14" width="164" height="28" rx="14"/>
+      <text y="5">"{pitch.describe(sounded)} at {in_millimeters(position)}"</text>
+    </g>
+  </g>
+}
