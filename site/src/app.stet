@@ -1,5 +1,6 @@
 import widgets/toasts
 import ./views/bench { Bench }
+import ./views/chart_view { ChartView }
 
 view Page() {
   <main>
@@ -12,6 +13,7 @@ view Page() {
     <div class="stage dark">
       <section class="workbench" aria-label="Workbench"><Bench/></section>
     </div>
+    <ChartView/>
     <toasts.ToastList/>
   </main>
 }

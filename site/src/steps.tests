@@ -15,3 +15,5 @@ pub fn drill_at(tab: BrowserTab, millimeters: F64) {
 }
 
 pub fn hole_notes(tab: BrowserTab) -> List<Text> { tab.texts(css(".hole .note")) }
+
+pub fn charted(tab: BrowserTab) -> List<Text> { tab.texts(css("button.note-card")) }

@@ -1,5 +1,6 @@
 // The whistle that's on the bench, and the changes that can be made to it.
 import widgets/toasts
+import ../rules/chart { Tolerance }
 import ../rules/whistle { Hole, Position, Radius, Refusal, Whistle }
 
 // A plain tube of this length sounds D5, as the commonest tin whistle does.
@@ -8,6 +9,10 @@ const first_length = 2655
 pub var current = Whistle.plain(first_length)
 pub var selected: Size? = none
 pub var bit_radius: Radius = 32
+pub var tolerance: Tolerance = 25
+
+pub live trials = chart.try_every_fingering(@current)
+pub live entries = chart.entries(@trials, @tolerance)
 
 table explain(refusal: Refusal) -> Str {
   :no_fingers_left => "Seven holes is the most. Plug one to drill another."
@@ -27,3 +32,5 @@ pub fn drill(position: Int) {
 pub fn hole_at(position: Int) -> Hole {
   Hole { position: Position.of(position) else 0, radius: @bit_radius }
 }
+
+pub fn set_tolerance(cents: Tolerance) { @tolerance = cents }

@@ -1,0 +1,66 @@
+.chart { display: grid; gap: 0.6rem; }
+.odd-count { color: var(--odd); font-weight: 600; }
+.legend { color: var(--muted-foreground); font-size: 0.85rem; }
+
+.cards {
+  display: grid;
+  grid-template-columns: repeat(auto-fit, minmax(4.4rem, 1fr));
+  gap: 0.4rem;
+  margin: 0;
+  padding: 0;
+  list-style: none;
+}
+
+.cards li { display: grid; margin: 0; }
+
+.note-card {
+  --ink: var(--primary-text);
+  position: relative;
+  display: flex;
+  flex-direction: column;
+  align-items: center;
+  justify-content: space-between;
+  gap: 0.25rem;
+  min-width: 0;
+  height: auto;
+  min-height: 7rem;
+  padding: 0.4rem 0.35rem;
+  border: 1px solid var(--border);
+  border-radius: 0.6rem;
+  background: var(--sheet);
+}
+
+.note-card strong { font: 600 1.1rem var(--font-heading); color: var(--ink); }
+.note-card.odd { --ink: var(--odd); }
+.note-card.blank { --ink: var(--muted-foreground); border-style: dashed; background: none; }
+.note-card.blank strong { font-weight: 400; }
+
+.tag {
+  position: absolute;
+  top: 2.1rem;
+  right: 0.3rem;
+  color: var(--odd);
+  font: italic 0.75rem var(--font-heading);
+}
+
+.diagram {
+  display: grid;
+  gap: 2px;
+  min-width: 19px;
+  min-height: 2rem;
+  align-content: center;
+  padding: 5px 4px;
+  border-radius: 6px 6px 3px 3px;
+  background: light-dark(#efdca6, #4a4023);
+}
+
+.dot { width: 11px; height: 11px; border: 1.5px solid var(--ink); border-radius: 50%; background: var(--sheet); }
+.dot.covered { background: var(--ink); }
+
+.figures { display: grid; color: var(--muted-foreground); font-size: 0.72rem; line-height: 1.25; text-align: center; }
+.tuning { color: var(--foreground); font-weight: 600; }
+
+.ticks { width: 100%; height: 14px; border-radius: 3px; background: color-mix(in srgb, var(--foreground) 5%, transparent); }
+.ticks rect { fill: var(--primary-text); opacity: 0.14; }
+.ticks line { stroke: var(--muted-foreground); vector-effect: non-scaling-stroke; }
+.ticks line.best { stroke: var(--ink); stroke-width: 3; }
