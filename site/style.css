@@ -17,7 +17,7 @@
   --air: #6fe3d2;
 }
 
-body { background: var(--paper); }
+html, body { background: var(--paper); }
 
 main {
   display: grid;

@@ -1,19 +1,65 @@
+import icons { Icon }
+import widgets/shortcuts { Command }
 import widgets/toasts
+import ./state/workshop
 import ./views/bench { Bench }
 import ./views/chart_view { ChartView }
 
+type Shortcut = undo | redo | cancel
+
+const commands: List<Command<Shortcut>> = [
+  Command { id: :undo, label: "Undo", keys: "mod+z" },
+  Command { id: :redo, label: "Redo", keys: "mod+shift+z" },
+  Command { id: :cancel, label: "Cancel", keys: "escape" },
+]
+
+var listener = shortcuts.Listener()
+
+fn press(event: KeyEvent) {
+  match @listener.press(event, commands) {
+    some(:undo) => workshop.step_back()
+    some(:redo) => workshop.step_forward()
+    some(:cancel) => workshop.abandon()
+    none => {}
+  }
+}
+
 view Page() {
-  <main>
-    <header class="masthead">
-      <hgroup>
-        <h1>"Drill Your Own Whistle"</h1>
-        <p>"Make some holes, play it, and see which odd fingerings it allows."</p>
-      </hgroup>
-    </header>
+  <main on.keydown={press(event)}>
+    <Masthead/>
     <div class="stage dark">
       <section class="workbench" aria-label="Workbench"><Bench/></section>
     </div>
     <ChartView/>
     <toasts.ToastList/>
   </main>
+}
+
+view Masthead() {
+  <header class="masthead">
+    <hgroup>
+      <h1>"Drill Your Own Whistle"</h1>
+      <p>"Make some holes, play it, and see which odd fingerings it allows."</p>
+    </hgroup>
+    <div class="row">
+      <button
+        class="ghost icon"
+        aria-label="Undo"
+        title="Undo"
+        disabled={not workshop.can_undo}
+        on.click={workshop.step_back()}
+      >
+        <Icon name={icons.undo_2}/>
+      </button>
+      <button
+        class="ghost icon"
+        aria-label="Redo"
+        title="Redo"
+        disabled={not workshop.can_redo}
+        on.click={workshop.step_forward()}
+      >
+        <Icon name={icons.redo_2}/>
+      </button>
+    </div>
+  </header>
 }

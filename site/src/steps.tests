@@ -17,3 +17,15 @@ pub fn drill_at(tab: BrowserTab, millimeters: F64) {
 pub fn hole_notes(tab: BrowserTab) -> List<Text> { tab.texts(css(".hole .note")) }
 
 pub fn charted(tab: BrowserTab) -> List<Text> { tab.texts(css("button.note-card")) }
+
+// Each hole's width, position and note, such as "6.4 mm wide at 218.0 mm, E5 +7¢".
+pub fn holes(tab: BrowserTab) -> List<Text> {
+  List.filled_by(tab.count(css(".hole")).clamp(0, 7), i => {
+    tab.attribute(css(".hole[aria-label='Hole {i + 1}']"), "aria-valuetext") else ""
+  })
+}
+
+pub fn take_hold_at(tab: BrowserTab, millimeters: F64) {
+  aim_at(tab, millimeters)
+  tab.pointer_down()
+}

@@ -1,18 +1,30 @@
 // The whistle that's on the bench, and the changes that can be made to it.
+//
+// A drag or a slider changes the whistle many times, and only counts as one step for Undo once it
+// has been settled.
+import extra/undo
 import widgets/toasts
 import ../rules/chart { Tolerance }
-import ../rules/whistle { Hole, Position, Radius, Refusal, Whistle }
+import ../rules/whistle { Hole, Position, Refusal, Whistle }
 
 // A plain tube of this length sounds D5, as the commonest tin whistle does.
 const first_length = 2655
+pub const bit_radius = 32
 
 pub var current = Whistle.plain(first_length)
 pub var selected: Size? = none
-pub var bit_radius: Radius = 32
 pub var tolerance: Tolerance = 25
+
+// The selected hole as it was when the pointer took hold of it, for as long as that drag lasts.
+pub var grabbed: Hole? = none
+
+var settled = Whistle.plain(first_length)
+var history = undo.History<Whistle>.new()
 
 pub live trials = chart.try_every_fingering(@current)
 pub live entries = chart.entries(@trials, @tolerance)
+pub live can_undo = @history.can_undo()
+pub live can_redo = @history.can_redo()
 
 table explain(refusal: Refusal) -> Str {
   :no_fingers_left => "Seven holes is the most. Plug one to drill another."
@@ -20,17 +32,71 @@ table explain(refusal: Refusal) -> Str {
   :too_close       => "That's too close to another hole."
 }
 
+// The hole that the bit would make. A position beyond the tube is left for the whistle to refuse.
+pub fn hole_at(position: Int) -> Hole {
+  Hole { position: Position.of(position) else 0, radius: bit_radius }
+}
+
 pub fn drill(position: Int) {
-  hole = hole_at(position)
-  @selected = @current.drill(hole) catch refusal {
+  settle()
+  @selected = @current.drill(hole_at(position)) catch refusal {
     toasts.show(explain(refusal), kind: :warning)
     return
   }
+
+  settle()
 }
 
-// The hole that the bit would make. A position beyond the tube is left for the whistle to refuse.
-pub fn hole_at(position: Int) -> Hole {
-  Hole { position: Position.of(position) else 0, radius: @bit_radius }
+pub fn select(index: Size) {
+  if @selected == index { return }
+  settle()
+  @selected = index
 }
+
+pub fn grab(index: Size) {
+  select(index)
+  @grabbed = @current.holes[index]
+}
+
+pub fn move_selected(position: Int) { @current.move(@selected else return, position) }
+
+pub fn resize_selected(radius: Int) { @current.resize(@selected else return, radius) }
+
+pub fn plug_selected() {
+  @current.plug(@selected else return)
+  @selected = none
+  settle()
+}
+
+pub fn cut(length: Int) { @current.cut(length) }
 
 pub fn set_tolerance(cents: Tolerance) { @tolerance = cents }
+
+// Ends any drag, and keeps what it did.
+pub fn settle() {
+  @grabbed = none
+  if @current == @settled { return }
+  @history.record(@settled)
+  @settled = @current
+}
+
+// Ends any drag, and takes back what it did.
+pub fn abandon() {
+  @grabbed = none
+  @current = @settled
+}
+
+pub fn step_back() {
+  settle()
+  if @history.undo(edit @settled) { show_settled() }
+}
+
+pub fn step_forward() {
+  settle()
+  if @history.redo(edit @settled) { show_settled() }
+}
+
+fn show_settled() {
+  if @settled.holes.size != @current.holes.size { @selected = none }
+  @current = @settled
+}

@@ -1,9 +1,12 @@
-svg { display: block; width: 100%; user-select: none; }
+svg { display: block; width: 100%; user-select: none; touch-action: none; }
 svg.aiming { cursor: crosshair; }
 text { text-anchor: middle; }
 
 .invitation { fill: var(--brass); font: italic 22px var(--font-heading); }
 
+.hole { cursor: move; outline: none; }
+.hole:focus-visible .grip { stroke: var(--chalk); stroke-dasharray: 3 3; }
+.grip { fill: transparent; }
 .opening { fill: #120d05; stroke: #fdf0bd; stroke-opacity: 0.55; stroke-width: 1.2; }
 .leader { fill: none; stroke: var(--chalk-dim); opacity: 0.55; }
 .note { fill: var(--chalk); font-size: 18px; font-weight: 600; }

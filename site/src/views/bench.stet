@@ -4,6 +4,7 @@ import ../rules/fingering
 import ../rules/pitch { Pitch }
 import ../rules/whistle { Whistle }
 import ../state/workshop
+import ./dragging
 import ./drawing { Scale, in_millimeters }
 import ./tube { Ruler, Tube }
 
@@ -32,6 +33,29 @@ fn position_under(event: PointerEvent) -> Int? {
   @scale.position_at(event.x * zoom)
 }
 
+fn hover(event: PointerEvent) {
+  dragging.follow(event, @scale.size_of(1) * event.width / drawing.width)
+  @aim = if event.touch or workshop.grabbed is not none { none } else { position_under(event) }
+}
+
+// The arrow keys move a hole by half a millimeter, or by a tenth with Shift, and change its width.
+fn nudge(index: Size, event: KeyEvent) {
+  workshop.select(index)
+  hole = workshop.current.holes[index]
+  step = if event.shift { 1 } else { 5 }
+  match event.key {
+    "ArrowLeft" => workshop.move_selected(hole.position - step)
+    "ArrowRight" => workshop.move_selected(hole.position + step)
+    "ArrowUp" => workshop.resize_selected(hole.radius + 1)
+    "ArrowDown" => workshop.resize_selected(hole.radius - 1)
+    "Delete" | "Backspace" => if not event.repeat { workshop.plug_selected() }
+    else => return
+  }
+
+  event.prevent_default()
+  workshop.settle()
+}
+
 pub view Bench() {
   <svg
     id="bench"
@@ -39,7 +63,9 @@ pub view Bench() {
     role="group"
     aria-label="The whistle, from above"
     class.aiming={@aim is not none}
-    on.pointermove={@aim = if event.touch { none } else { position_under(event) }}
+    on.pointermove={hover(event)}
+    on.pointerup={dragging.drop(event)}
+    on.pointercancel={dragging.cancel(event)}
     on.pointerleave={@aim = none}
     on.click={if position_under(event) is some(position) { workshop.drill(position) }}
   >
@@ -65,10 +91,32 @@ view DrilledHole(index: Size, hole: whistle.Hole) {
 
   sounded = pitch_at(workshop.current, index)
 
-  <g class="hole" class.selected={workshop.selected == index}>
+  <g
+    class="hole"
+    class.selected={workshop.selected == index}
+    role="slider"
+    tabindex="0"
+    aria-label="Hole {index + 1}"
+    aria-valuemin="0"
+    aria-valuemax={@scale.length}
+    aria-valuenow={hole.position}
+    aria-valuetext="{in_millimeters(2 * hole.radius)} wide at {in_millimeters(hole.position)}, {pitch.describe(sounded)}"
+    on.focus={workshop.select(index)}
+    on.keydown={nudge(index, event)}
+    on.pointerdown={dragging.take_hold(index, event)}
+    on.pointermove={}
+    on.click={event.stop_propagation()}
+  >
     <path class="leader" d="M {label_x} 44 L {x} 58 V {tube.middle_y - radius}"/>
     <text class="note" x={label_x} y="22">{pitch.name(sounded)}</text>
     <text class="cents" x={label_x} y="38">{pitch.tuning(sounded)}</text>
+    <ellipse
+      class="grip"
+      cx={x}
+      cy={tube.middle_y}
+      rx={radius + @scale.size_of(whistle.min_gap)}
+      ry={reach}
+    />
     <circle class="opening" cx={x} cy={tube.middle_y} r={radius}/>
   </g>
 }
