@@ -4,6 +4,7 @@ import widgets/toasts
 import ./state/workshop
 import ./views/bench { Bench }
 import ./views/chart_view { ChartView }
+import ./views/tools { Tools }
 
 type Shortcut = undo | redo | cancel
 
@@ -28,7 +29,7 @@ view Page() {
   <main on.keydown={press(event)}>
     <Masthead/>
     <div class="stage dark">
-      <section class="workbench" aria-label="Workbench"><Bench/></section>
+      <section class="workbench" aria-label="Workbench"><Tools/><Bench/></section>
     </div>
     <ChartView/>
     <toasts.ToastList/>

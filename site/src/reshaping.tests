@@ -73,3 +73,36 @@ test "the keys move, widen and plug a hole" {
   tab.press("ctrl+z")
   expect holes(tab).size == 1
 }
+
+test "a hole can be drilled, moved, widened, tuned and plugged with the controls alone" {
+  tab = open_tab("/")
+  tab.click("Drill a hole")
+  tab.type("Position", "2180")
+  expect holes(tab) == [first_hole]
+  tab.type("Width", "80")
+  expect tab.texts(css(".caption")) == ["Tube 265.5 mm", "Position 218.0 mm", "Width 8.0 mm"]
+  tab.click("Tune")
+  expect holes(tab)[0].ends_with("E5 ±0¢")
+  tab.click("Plug")
+  expect holes(tab).is_empty() and not tab.is_visible("Plug")
+}
+
+test "the tube can be lengthened, but isn't cut through a hole" {
+  tab = open_with_a_hole()
+  tab.type("Tube", "3000")
+  expect charted(tab)[0] == "C5 +7¢ 525.4 Hz"
+  tab.type("Tube", "2000")
+  expect tab.value("Tube") == "2232"
+  tab.click("Undo")
+  expect tab.value("Tube") == "3000"
+}
+
+test "the button stops at seven holes, and Undo takes each of them back" {
+  tab = open_tab("/")
+  for _ in 0..7 { tab.click("Drill a hole") }
+
+  expect holes(tab).size == 7 and tab.is_disabled("Drill a hole")
+  for _ in 0..7 { tab.click("Undo") }
+
+  expect holes(tab).is_empty() and tab.is_disabled("Undo")
+}

@@ -5,6 +5,7 @@
 import extra/undo
 import widgets/toasts
 import ../rules/chart { Tolerance }
+import ../rules/maker
 import ../rules/whistle { Hole, Position, Refusal, Whistle }
 
 // A plain tube of this length sounds D5, as the commonest tin whistle does.
@@ -47,6 +48,8 @@ pub fn drill(position: Int) {
   settle()
 }
 
+pub fn drill_next() { drill(maker.next_place(@current, bit_radius) else return) }
+
 pub fn select(index: Size) {
   if @selected == index { return }
   settle()
@@ -61,6 +64,11 @@ pub fn grab(index: Size) {
 pub fn move_selected(position: Int) { @current.move(@selected else return, position) }
 
 pub fn resize_selected(radius: Int) { @current.resize(@selected else return, radius) }
+
+pub fn tune_selected() {
+  maker.tune(edit @current, @selected else return)
+  settle()
+}
 
 pub fn plug_selected() {
   @current.plug(@selected else return)

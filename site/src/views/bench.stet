@@ -1,8 +1,7 @@
 // The whistle seen from above, where holes are drilled.
-import ../rules/acoustics { pitch_of }
-import ../rules/fingering
-import ../rules/pitch { Pitch }
-import ../rules/whistle { Whistle }
+import ../rules/maker
+import ../rules/pitch
+import ../rules/whistle
 import ../state/workshop
 import ./dragging
 import ./drawing { Scale, in_millimeters }
@@ -21,11 +20,6 @@ live scale = Scale { length: workshop.current.length }
 
 live label_xs =
   drawing.spread(workshop.current.holes.map(hole => @scale.x_of(hole.position)), label_gap)
-
-// The note that a hole is for, which sounds when it's the first one that's open.
-fn pitch_at(built: Whistle, index: Size) -> Pitch {
-  pitch_of(built, fingering.plain(index, built.holes.size), :lower)
-}
 
 fn position_under(event: PointerEvent) -> Int? {
   zoom = drawing.width / event.width
@@ -89,7 +83,7 @@ view DrilledHole(index: Size, hole: whistle.Hole) {
 
   if index >= workshop.current.holes.size { return }
 
-  sounded = pitch_at(workshop.current, index)
+  sounded = maker.pitch_at(workshop.current, index)
 
   <g
     class="hole"
@@ -121,15 +115,8 @@ view DrilledHole(index: Size, hole: whistle.Hole) {
   </g>
 }
 
-// The note that a hole here would give, or none if it can't be drilled.
-fn foretell(position: Int) -> Pitch? {
-  var tried = copy workshop.current
-  index = tried.drill(workshop.hole_at(position)) catch _ { return none }
-  pitch_at(tried, index)
-}
-
 view Preview(position: Int) {
-  sounded = foretell(position) else return
+  sounded = maker.foretell(workshop.current, workshop.hole_at(position)) else return
   x = @scale.x_of(position)
 
   <g class="preview">

@@ -1,0 +1,80 @@
+// The controls above the bench, for the tube and for the selected hole.
+import icons { Icon }
+import ../rules/whistle { Hole }
+import ../state/workshop
+import ./drawing { in_millimeters }
+
+live chosen = workshop.selected.map(index => (index, workshop.current.holes[index]))
+live is_full = workshop.current.holes.size == whistle.max_holes
+
+pub view Tools() {
+  <div class="tools">
+    <div class="cluster">
+      <Slider
+        label="Tube"
+        tenths={workshop.current.length}
+        low={whistle.min_length}
+        high={whistle.max_length}
+        step={1}
+        on.slide={workshop.cut(value)}
+      />
+      <button class="small" disabled={@is_full} on.click={workshop.drill_next()}>
+        <Icon name={icons.drill}/>"Drill a hole"
+      </button>
+    </div>
+    if @chosen is some((index, hole)) {
+      <HoleTools index={index} hole={hole}/>
+    } else if not workshop.current.holes.is_empty() {
+      <p>"Drag a hole sideways to move it, or up to widen it."</p>
+    }
+  </div>
+}
+
+view HoleTools(index: Size, hole: Hole) {
+  <div class="cluster selection">
+    <strong>"Hole {index + 1}"</strong>
+    <Slider
+      label="Position"
+      tenths={hole.position}
+      low={whistle.head_length}
+      high={workshop.current.length}
+      step={1}
+      on.slide={workshop.move_selected(value)}
+    />
+    <Slider
+      label="Width"
+      tenths={2 * hole.radius}
+      low={2 * whistle.min_radius}
+      high={2 * whistle.max_radius}
+      step={2}
+      on.slide={workshop.resize_selected(value / 2)}
+    />
+    <button
+      class="small"
+      title="Slide this hole to its nearest note"
+      on.click={workshop.tune_selected()}
+    >
+      "Tune"
+    </button>
+    <button class="small" title="Fill this hole in" on.click={workshop.plug_selected()}>
+      "Plug"
+    </button>
+  </div>
+}
+
+view Slider(label: Str, tenths: Int, low: Int, high: Int, step: Int, on.slide: Int) {
+  <label>
+    <span class="caption">{label} " " <b>{in_millimeters(tenths)}</b></span>
+    <input
+      type="range"
+      aria-label={label}
+      aria-valuetext={in_millimeters(tenths)}
+      min={low}
+      max={high}
+      step={step}
+      value={tenths}
+      on.input={on.slide(value)}
+      on.change={workshop.settle()}
+    />
+  </label>
+}
