@@ -15,6 +15,7 @@
   --chalk-dim: #9fbcb5;
   --brass: #e9c46a;
   --air: #6fe3d2;
+  --finger: #f2a284;
 }
 
 html, body { background: var(--paper); }
@@ -53,6 +54,10 @@ h2 { font-size: 1.25rem; }
   color: var(--chalk);
   box-shadow: 0 8px 24px -12px #000a;
 }
+
+.stage button.small { border-color: #ffffff30; background: #ffffff10; color: var(--chalk); }
+.stage button.small:hover:enabled { background: #ffffff26; }
+.stage button.small[aria-pressed="true"]:enabled { background: var(--air); color: var(--slate-deep); }
 
 .workbench { display: grid; align-content: space-between; gap: 0.25rem; padding: 0.75rem 1rem; }
 

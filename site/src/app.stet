@@ -1,9 +1,12 @@
 import icons { Icon }
 import widgets/shortcuts { Command }
 import widgets/toasts
+import ./state/player
 import ./state/workshop
 import ./views/bench { Bench }
 import ./views/chart_view { ChartView }
+import ./views/keys { Keys }
+import ./views/mouth { Mouth }
 import ./views/tools { Tools }
 
 type Shortcut = undo | redo | cancel
@@ -20,16 +23,20 @@ fn press(event: KeyEvent) {
   match @listener.press(event, commands) {
     some(:undo) => workshop.step_back()
     some(:redo) => workshop.step_forward()
-    some(:cancel) => workshop.abandon()
-    none => {}
+    some(:cancel) => {
+      workshop.abandon()
+      player.stop_blowing()
+    }
+    none => keys.key_down(event)
   }
 }
 
 view Page() {
-  <main on.keydown={press(event)}>
+  <main on.keydown={press(event)} on.keyup={keys.key_up(event)}>
     <Masthead/>
     <div class="stage dark">
-      <section class="workbench" aria-label="Workbench"><Tools/><Bench/></section>
+      <section class="workbench" aria-label="Workbench"><Tools/><Bench/><Keys/></section>
+      <Mouth/>
     </div>
     <ChartView/>
     <toasts.ToastList/>

@@ -29,7 +29,7 @@ test "dragging upward widens a hole without moving it, and sharpens its note" {
   tab = open_with_a_hole()
   take_hold_at(tab, 218.0)
   aim_at(tab, 218.0, above: 10.0)
-  aim_at(tab, 200.0, above: 90.0)
+  aim_at(tab, 200.0, above: 110.0)
   tab.pointer_up()
   expect holes(tab) == ["11.0 mm wide at 218.0 mm, F5 −48¢"]
 }

@@ -29,3 +29,17 @@ pub fn take_hold_at(tab: BrowserTab, millimeters: F64) {
   aim_at(tab, millimeters)
   tab.pointer_down()
 }
+
+// What the tuner shows, which is `silence` if nobody is blowing.
+pub fn heard(tab: BrowserTab) -> Text { tab.texts(css(".tuner")).join("") }
+
+pub const silence = "Breath Press and hold the pad to blow"
+
+// The fingers that are down, such as "xo".
+pub fn fingers_down(tab: BrowserTab) -> Text {
+  List
+    .filled_by(tab.count(css(".hole")).clamp(0, 7), i => {
+      if tab.attribute("Cover hole {i + 1}", "aria-pressed") == "true" { "x" } else { "o" }
+    })
+    .join("")
+}

@@ -9,6 +9,3 @@ label { gap: 0; width: 8.5rem; margin: 0; }
 .caption { display: flex; justify-content: space-between; color: var(--chalk-dim); font-size: 0.78rem; font-weight: 400; }
 .caption b { color: var(--chalk); font-variant-numeric: tabular-nums; }
 input { width: 100%; min-width: 0; height: 1.4rem; min-height: 0; accent-color: var(--brass); }
-
-button { border-color: #ffffff30; background: #ffffff10; color: var(--chalk); }
-button:hover:enabled { background: #ffffff26; }

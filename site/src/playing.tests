@@ -1,0 +1,104 @@
+import test_tabs { BrowserTab, css, open_tab, wait }
+import ./steps { drill_at, fingers_down, heard, silence }
+
+with test_tabs
+
+const pad = css("#breath")
+
+// These pitches were worked out by a separate program.
+const both_covered = "D5 −1¢ 587.0 Hz"
+const first_covered = "E5 +6¢ 661.5 Hz"
+const both_open = "F♯5 +33¢ 754.2 Hz"
+
+fn open_with_two_holes() -> BrowserTab {
+  tab = open_tab("/")
+  drill_at(tab, 218.0)
+  drill_at(tab, 186.0)
+  wait(2s)
+  tab
+}
+
+fn point_at_breath(tab: BrowserTab, percent: F64) {
+  tab.point_at(pad, 40.0, tab.bounding_box(pad).height * (1.0 - percent / 100.0))
+}
+
+test "the pointer's height sets the breath, which pushes the note into the upper octave" {
+  tab = open_tab("/")
+  point_at_breath(tab, 40.0)
+  expect heard(tab) == silence
+  tab.pointer_down()
+  expect heard(tab) == "D5 ±0¢ 587.3 Hz"
+  point_at_breath(tab, 10.5)
+  expect heard(tab) == "D5 −20¢ 580.6 Hz"
+  expect tab.attribute(css(".needle"), "style") == "left: 30%;"
+  point_at_breath(tab, 110.0)
+  expect heard(tab) == "D6 ±0¢ 1174.7 Hz"
+  tab.pointer_up()
+  expect heard(tab) == silence
+}
+
+test "held keys cover holes, Space blows, and Shift blows hard" {
+  tab = open_with_two_holes()
+  for key in ["s", "d", "space"] { tab.key_down(key) }
+
+  expect heard(tab) == both_covered and fingers_down(tab) == "xx"
+  tab.key_down("shift")
+  expect heard(tab).starts_with("D6")
+  tab.key_up("shift")
+  tab.key_up("d")
+  expect heard(tab) == first_covered
+  tab.key_up("s")
+  expect heard(tab) == both_open
+  tab.key_up("space")
+  expect heard(tab) == silence
+}
+
+test "sticky keys stay down, and don't flutter when they're held" {
+  tab = open_with_two_holes()
+  tab.click("Sticky keys")
+  tab.key_down("s")
+  tab.key_repeat("s")
+  tab.key_up("s")
+  tab.press("space")
+  expect fingers_down(tab) == "xo" and tab.attribute("Sticky keys", "aria-pressed") == "true"
+  tab.press("s")
+  expect fingers_down(tab) == "oo"
+}
+
+test "the keys on the screen work by click, by Enter, and by a second finger while one blows" {
+  tab = open_with_two_holes()
+  tab.click("Cover hole 1")
+  tab.press_in("Cover hole 2", "enter")
+  expect fingers_down(tab) == "xx" and tab.is_disabled("Cover hole 3")
+  tab.finger_down(pad, 40.0, tab.bounding_box(pad).height * 0.6)
+  tab.finger_down("Cover hole 2", 10.0, 10.0, finger: 2)
+  tab.finger_up(finger: 2)
+  expect heard(tab) == first_covered
+  tab.cancel_touch()
+  expect heard(tab) == silence
+}
+
+test "a steady breath stays where the pointer left it, until Escape" {
+  tab = open_tab("/")
+  tab.click("Keep blowing")
+  expect heard(tab) == "D5 ±0¢ 587.3 Hz"
+  point_at_breath(tab, 80.0)
+  tab.pointer_down()
+  tab.pointer_up()
+  wait(5s)
+  expect heard(tab) == "D6 ±0¢ 1174.7 Hz"
+  for _ in 0..8 { tab.press_in(pad, "down") }
+
+  expect heard(tab) == "D5 ±0¢ 587.3 Hz"
+  tab.press("escape")
+  expect heard(tab) == silence
+}
+
+test "leaving the window lets go of the keys and the breath" {
+  tab = open_with_two_holes()
+  tab.click("Keep blowing")
+  tab.key_down("s")
+  tab.hide()
+  tab.show()
+  expect heard(tab) == silence and fingers_down(tab) == "oo"
+}

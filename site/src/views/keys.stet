@@ -1,0 +1,76 @@
+// The keys that cover the holes, both on the keyboard and on the screen.
+import ../rules/breath
+import ../state/player
+
+// These go by where a key is, so that both hands rest on the home row in any layout.
+const codes: List<Text> = ["KeyS", "KeyD", "KeyF", "KeyJ", "KeyK", "KeyL", "Semicolon"]
+pub const caps: List<Text> = ["S", "D", "F", "J", "K", "L", ";"]
+
+pub fn key_down(event: KeyEvent) {
+  // A Mac doesn't report keys that are let go while Command is down.
+  if event.meta { player.release_all_keys() }
+  if event.in_text_field or event.ctrl or event.meta or event.alt { return }
+  if codes.find(event.code) is some(hole) {
+    event.prevent_default()
+    if not event.repeat { player.press_key(hole) }
+  } else if event.code == "Space" {
+    event.prevent_default()
+    if not event.repeat { blow(event) }
+  } else if event.key == "Shift" and player.key_breath is not none {
+    blow(event)
+  }
+}
+
+pub fn key_up(event: KeyEvent) {
+  if codes.find(event.code) is some(hole) {
+    player.release_key(hole)
+  } else if event.code == "Space" {
+    // Some browsers would otherwise press whichever button has the focus.
+    if not event.in_text_field { event.prevent_default() }
+    player.blow_by_key(none)
+  } else if event.key == "Shift" and player.key_breath is not none {
+    blow(event)
+  }
+}
+
+fn blow(event: KeyEvent) {
+  player.blow_by_key(if event.shift { breath.hard } else { breath.normal })
+}
+
+pub view Keys() {
+  <div class="keys">
+    <div class="caps" role="group" aria-label="Fingers">
+      for hole, cap in caps key hole {
+        // A second finger on a touch screen never clicks, so only the keyboard's click is used.
+        <button
+          class="cap"
+          aria-label="Cover hole {hole + 1}"
+          aria-pressed={player.fingers.get(hole) == true}
+          disabled={hole >= player.fingers.size}
+          on.pointerdown={
+            if event.button == 0 and hole < player.fingers.size { player.toggle_finger(hole) }
+          }
+          on.click={if event.click_count == 0 { player.toggle_finger(hole) }}
+        >
+          {cap}
+        </button>
+      }
+    </div>
+    <p>
+      if player.has_sticky_keys {
+        "Tap keys to cover or open holes. "
+      } else {
+        "Hold keys to cover holes. "
+      }
+      <kbd>"Space"</kbd> " blows, and " <kbd>"Shift"</kbd> " makes it hard."
+    </p>
+    <button
+      class="small toggle"
+      aria-pressed={player.has_sticky_keys}
+      title="For keyboards that can't hold many keys at once"
+      on.click={player.toggle_sticky_keys()}
+    >
+      "Sticky keys"
+    </button>
+  </div>
+}
