@@ -31,7 +31,7 @@ main {
 
 h1, h2, p { margin: 0; }
 h1 { font-size: 1.7rem; }
-h2 { font-size: 1.25rem; }
+h2 { font: 600 1.3rem var(--font-heading); }
 
 /* A heading on the left, with its controls on the right. */
 .masthead {
@@ -59,7 +59,7 @@ h2 { font-size: 1.25rem; }
 .stage button.small:hover:enabled { background: #ffffff26; }
 .stage button.small[aria-pressed="true"]:enabled { background: var(--air); color: var(--slate-deep); }
 
-.workbench { display: grid; align-content: space-between; gap: 0.25rem; padding: 0.75rem 1rem; }
+.workbench { display: grid; align-content: space-between; gap: 0.5rem; padding: 0.75rem 1rem 1rem; }
 
 @media (width < 60rem) {
   .stage { grid-template-columns: minmax(0, 1fr); }

@@ -5,6 +5,7 @@ import ./state/player
 import ./state/workshop
 import ./views/bench { Bench }
 import ./views/chart_view { ChartView }
+import ./views/cutaway { Cutaway }
 import ./views/keys { Keys }
 import ./views/mouth { Mouth }
 import ./views/tools { Tools }
@@ -35,7 +36,7 @@ view Page() {
   <main on.keydown={press(event)} on.keyup={keys.key_up(event)}>
     <Masthead/>
     <div class="stage dark">
-      <section class="workbench" aria-label="Workbench"><Tools/><Bench/><Keys/></section>
+      <section class="workbench" aria-label="Workbench"><Tools/><Bench/><Cutaway/><Keys/></section>
       <Mouth/>
     </div>
     <ChartView/>

@@ -8,8 +8,8 @@ pub const strongest = 100
 pub type Breath = Int where 1 <= it <= strongest
 
 // What the page uses when it blows for you.
-pub const normal: Breath = 38
-pub const hard: Breath = 82
+pub const normal: Breath = 45
+pub const hard: Breath = 76
 
 // A zone covers the breaths above `floor`, up to and including `ceiling`.
 pub table Zone | floor: Int | ceiling: Int | label: Str {

@@ -2,7 +2,7 @@ svg { display: block; width: 100%; user-select: none; touch-action: none; }
 svg.aiming { cursor: crosshair; }
 text { text-anchor: middle; }
 
-.invitation { fill: var(--brass); font: italic 22px var(--font-heading); }
+.invitation { pointer-events: none; fill: var(--brass); font: italic 22px var(--font-heading); }
 
 .hole { cursor: move; outline: none; }
 .hole:focus-visible .grip { stroke: var(--chalk); stroke-dasharray: 3 3; }

@@ -61,10 +61,17 @@ pub view Bench() {
     on.pointerup={dragging.drop(event)}
     on.pointercancel={dragging.cancel(event)}
     on.pointerleave={@aim = none}
-    on.click={if position_under(event) is some(position) { workshop.drill(position) }}
   >
     <Tube scale={@scale}/>
     <Ruler scale={@scale}/>
+    // The keyboard drills with the button above the bench.
+    <rect
+      role="presentation"
+      width={drawing.width}
+      height={height}
+      fill="transparent"
+      on.click={if position_under(event) is some(position) { workshop.drill(position) }}
+    />
     for index, hole in workshop.current.holes key index {
       <DrilledHole index={index} hole={hole}/>
     }
@@ -99,7 +106,6 @@ view DrilledHole(index: Size, hole: whistle.Hole) {
     on.keydown={nudge(index, event)}
     on.pointerdown={dragging.take_hold(index, event)}
     on.pointermove={}
-    on.click={event.stop_propagation()}
   >
     <path class="leader" d="M {label_x} 44 L {x} 58 V {tube.middle_y - radius}"/>
     <text class="note" x={label_x} y="22">{pitch.name(sounded)}</text>
