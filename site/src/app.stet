@@ -2,6 +2,7 @@ import icons { Icon }
 import widgets/shortcuts { Command }
 import widgets/toasts
 import ./state/player
+import ./state/speaker
 import ./state/workshop
 import ./views/bench { Bench }
 import ./views/chart_view { ChartView }
@@ -21,6 +22,7 @@ const commands: List<Command<Shortcut>> = [
 var listener = shortcuts.Listener()
 
 fn press(event: KeyEvent) {
+  if not event.repeat { speaker.wake() }
   match @listener.press(event, commands) {
     some(:undo) => workshop.step_back()
     some(:redo) => workshop.step_forward()
@@ -32,8 +34,14 @@ fn press(event: KeyEvent) {
   }
 }
 
+// A finger only counts as leave to make sound once it has been lifted.
 view Page() {
-  <main on.keydown={press(event)} on.keyup={keys.key_up(event)}>
+  <main
+    on.keydown={press(event)}
+    on.keyup={keys.key_up(event)}
+    on.pointerdown={if not event.touch { speaker.wake() }}
+    on.pointerup={speaker.wake()}
+  >
     <Masthead/>
     <div class="stage dark">
       <section class="workbench" aria-label="Workbench"><Tools/><Bench/><Cutaway/><Keys/></section>
@@ -68,6 +76,15 @@ view Masthead() {
         on.click={workshop.step_forward()}
       >
         <Icon name={icons.redo_2}/>
+      </button>
+      <button
+        class="ghost icon"
+        aria-label="Mute"
+        title="Mute"
+        aria-pressed={speaker.is_muted}
+        on.click={speaker.toggle_mute()}
+      >
+        <Icon name={if speaker.is_muted { icons.volume_x } else { icons.volume_2 }}/>
       </button>
     </div>
   </header>
