@@ -1,5 +1,5 @@
-import test_tabs { BrowserTab, css, open_tab }
-import ./steps { charted, drill_at }
+import test_tabs { BrowserTab, css, open_tab, wait }
+import ./steps { charted, drill_at, fingers_down, heard, silence }
 
 with test_tabs
 
@@ -29,5 +29,36 @@ test "with seven holes, each of the 128 fingerings has one tick" {
   tab = open_tab("/")
   for i in 0..7 { drill_at(tab, 80.0 + 25.0 * F64(i)) }
 
-  expect tab.count(css(".ticks line")) == 128
+  expect tab.count(css(".ticks line:not(.best)")) == 128
+}
+
+test "clicking each note plays the pitch on its card, with the fingers on its card" {
+  tab = open_tab("/")
+  for _ in 0..7 { tab.click("Drill a hole") }
+
+  cards = charted(tab)
+  expect cards.size >= 9
+  for card in cards {
+    tab.click(css("button.note-card", text: card))
+    expect heard(tab) == card.replace(" odd", "")
+    expect card.contains("odd") == fingers_down(tab).contains("ox")
+    for hole, finger in fingers_down(tab).bytes {
+      dot = css(".note-card[aria-current=true] .dot.covered:nth-child({hole + 1})")
+      expect (tab.count(dot) == 1) == (finger == 'x')
+    }
+  }
+
+  odd_count = cards.count(card => card.contains("odd"))
+  expect tally(tab) == "128 fingerings tried · {cards.size} notes found · {odd_count} odd"
+  wait(1s)
+  expect heard(tab) == silence
+}
+
+test "a card is played at normal breath, even over a steady hard one" {
+  tab = open_tab("/")
+  for _ in 0..16 { tab.press_in(css("#breath"), "up") }
+
+  expect heard(tab) == "D6 ±0¢ 1174.7 Hz"
+  tab.click(css("button.note-card"))
+  expect heard(tab) == "D5 ±0¢ 587.3 Hz"
 }

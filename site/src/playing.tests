@@ -133,3 +133,15 @@ test "the drawn wave dies away past an open hole, and fills the tube when the fi
 
   expect drawn_wave(tab)[100] > 17.0 and tab.texts(css(".finger.down")) == ["S", "D"]
 }
+
+test "a hole sounds as it's worked on, but doesn't disturb someone who's playing" {
+  tab = open_tab("/")
+  drill_at(tab, 218.0)
+  expect heard(tab) == "E5 +7¢ 661.9 Hz"
+  wait(1s)
+  expect heard(tab) == silence
+  for key in ["s", "space"] { tab.key_down(key) }
+
+  tab.type("Position", "1860")
+  expect heard(tab) == "D5 −1¢ 587.0 Hz"
+}

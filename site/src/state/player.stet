@@ -1,6 +1,9 @@
 // The fingers and the breath, and so the tone that the whistle is making.
 import ../rules/breath { Breath }
+import ../rules/fingering { Fingering }
 import ./workshop
+
+const puff_time = 900ms
 
 // The holes that have a finger on them. This may name holes that the whistle doesn't have.
 var covered = Set<Size>()
@@ -12,22 +15,25 @@ pub var has_sticky_keys = false
 // Each way of blowing has its own breath, so that letting go of one leaves the others alone.
 pub var pointer_breath: Breath? = none
 pub var key_breath: Breath? = none
+var page_breath: Breath? = none
 pub var steady_breath: Breath? = none
 
 pub live fingers = List.filled_by(workshop.current.holes.size, hole => @covered.has(hole))
 
 pub live strength: Breath? =
-  [@pointer_breath, @key_breath, @steady_breath].filter_map(it => it).first()
+  [@pointer_breath, @key_breath, @page_breath, @steady_breath].filter_map(it => it).first()
 
 pub live tone = @strength.map(it => breath.blow(workshop.current, @fingers, it))
 
 pub fn toggle_finger(hole: Size) {
+  stop_performing()
   if @covered.has(hole) { @covered.swap_remove(hole) } else { @covered.add(hole) }
 }
 
 // The hand on the keys takes over from any fingers that were put down some other way.
 pub fn press_key(hole: Size) {
   if @has_sticky_keys { return toggle_finger(hole) }
+  stop_performing()
   @held_keys.add(hole)
   @covered = @held_keys
 }
@@ -41,15 +47,26 @@ pub fn release_key(hole: Size) {
 pub fn toggle_sticky_keys() { @has_sticky_keys = not @has_sticky_keys }
 
 pub fn blow_by_pointer(amount: Breath?) {
+  if amount is not none { stop_performing() }
   @pointer_breath = amount
-  if amount is not none and @steady_breath is not none { @steady_breath = amount }
+  if amount is not none and @steady_breath is not none {
+    stop_performing()
+    @steady_breath = amount
+  }
 }
 
-pub fn blow_by_key(amount: Breath?) { @key_breath = amount }
+pub fn blow_by_key(amount: Breath?) {
+  if amount is not none { stop_performing() }
+  @key_breath = amount
+}
 
-pub fn blow_steadily(amount: Breath?) { @steady_breath = amount }
+pub fn blow_steadily(amount: Breath?) {
+  stop_performing()
+  @steady_breath = amount
+}
 
 pub fn stop_blowing() {
+  stop_performing()
   @pointer_breath = none
   @key_breath = none
   @steady_breath = none
@@ -68,5 +85,39 @@ task rest_when_away {
     await Window.wait_for(["blur"])
     release_all_keys()
     stop_blowing()
+  }
+}
+
+// Puts the fingers down, leaves them there, and blows for a moment.
+pub action puff(wanted: Fingering) {
+  restart if running
+
+  place_fingers(wanted)
+  @page_breath = breath.normal
+  await sleep(puff_time)
+  @page_breath = none
+}
+
+fn place_fingers(wanted: [Bool]) {
+  @held_keys = Set<Size>()
+  @covered = Set<Size>()
+  for hole, is_covered in wanted {
+    if is_covered { @covered.add(hole) }
+  }
+}
+
+pub fn stop_performing() {
+  puff.stop()
+  @page_breath = none
+}
+
+// Sounds a hole's note as it's worked on, unless the player is busy with a note of their own.
+task sound_selected_hole {
+  restart on workshop.current, workshop.selected
+
+  stop_performing()
+  hole = workshop.selected else return
+  if @strength is none and @held_keys.is_empty() {
+    puff(fingering.plain(hole, workshop.current.holes.size))
   }
 }

@@ -32,7 +32,9 @@
 
 .note-card strong { font: 600 1.1rem var(--font-heading); color: var(--ink); }
 .note-card.odd { --ink: var(--odd); }
-.note-card.blank { --ink: var(--muted-foreground); border-style: dashed; background: none; }
+button.note-card:hover { border-color: var(--ink); }
+.note-card[aria-current="true"] { border-color: var(--ink); box-shadow: 0 0 0 1.5px var(--ink); }
+.note-card.blank { --ink: var(--muted-foreground); border: 1px dashed light-dark(#d5ccb6, #39413f); background: none; }
 .note-card.blank strong { font-weight: 400; }
 
 .tag {

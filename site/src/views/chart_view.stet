@@ -2,6 +2,7 @@
 import ../rules/chart { Entry, Tolerance, Trial }
 import ../rules/fingering { oddness }
 import ../rules/pitch { Note, cents_from, nearest_note }
+import ../state/player
 import ../state/workshop
 
 const tolerances: List<Tolerance> = [10, 25, 40]
@@ -47,9 +48,8 @@ pub view ChartView() {
       }
     </ol>
     <p class="legend">
-      "● is a covered hole, with the mouthpiece at the top. An odd fingering covers a hole below an "
-      "open one. Each tick is a fingering, placed by how many cents (hundredths of a semitone) flat "
-      "or sharp it is."
+      "Click a note to hear it. ● is covered, and an odd fingering covers a hole below an open one. "
+      "Each tick is a fingering, placed by its cents (¢), or hundredths of a semitone."
     </p>
   </section>
 }
@@ -57,7 +57,12 @@ pub view ChartView() {
 view Card(trial: Trial) {
   is_odd = oddness(trial.fingering) > 0
 
-  <button class="note-card plain" class.odd={is_odd}>
+  <button
+    class="note-card plain"
+    class.odd={is_odd}
+    aria-current={trial.fingering == player.fingers}
+    on.click={player.puff(trial.fingering)}
+  >
     <strong>{pitch.name(trial.pitch)}</strong>
     <Diagram covered={trial.fingering}/>
     if is_odd { <span class="tag">"odd"</span> }
@@ -66,7 +71,10 @@ view Card(trial: Trial) {
       " "
       <span>{pitch.in_hertz(trial.pitch)}</span>
     </span>
-    <Ticks note={nearest_note(trial.pitch)} best={trial}/>
+    <Ticks
+      note={nearest_note(trial.pitch)}
+      best={cents_from(nearest_note(trial.pitch), trial.pitch)}
+    />
   </button>
 }
 
@@ -87,13 +95,13 @@ view Diagram(covered: List<Bool>) {
 }
 
 // Every fingering that's nearest to this note, on a strip from a quarter tone flat to one sharp.
-view Ticks(note: Note, best: Trial?) {
+view Ticks(note: Note, best: Int?) {
   <svg class="ticks" viewBox="-52 0 104 16" preserveAspectRatio="none" aria-hidden="true">
     <rect x={-workshop.tolerance} width={2 * workshop.tolerance} height="16"/>
     for i, trial in workshop.trials.filter(trial => nearest_note(trial.pitch) == note) key i {
       x = cents_from(note, trial.pitch)
-      inset = if best == trial { 0 } else { 4 }
-      <line class.best={best == trial} x1={x} x2={x} y1={inset} y2={16 - inset}/>
+      <line x1={x} x2={x} y1="4" y2="12"/>
     }
+    if best is some(cents) { <line class="best" x1={cents} x2={cents} y2="16"/> }
   </svg>
 }
