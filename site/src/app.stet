@@ -9,6 +9,7 @@ import ./views/chart_view { ChartView }
 import ./views/cutaway { Cutaway }
 import ./views/keys { Keys }
 import ./views/mouth { Mouth }
+import ./views/songbook { Songbook }
 import ./views/tools { Tools }
 
 type Shortcut = undo | redo | cancel
@@ -48,6 +49,7 @@ view Page() {
       <Mouth/>
     </div>
     <ChartView/>
+    <Songbook/>
     <toasts.ToastList/>
   </main>
 }

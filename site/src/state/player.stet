@@ -1,9 +1,13 @@
 // The fingers and the breath, and so the tone that the whistle is making.
 import ../rules/breath { Breath }
 import ../rules/fingering { Fingering }
+import ../rules/tunes { Grip, Step, Tune }
 import ./workshop
 
 const puff_time = 900ms
+
+// The breath stops for this long after each note of a tune, so that a repeated one is heard twice.
+const tonguing_time = 40ms
 
 // The holes that have a finger on them. This may name holes that the whistle doesn't have.
 var covered = Set<Size>()
@@ -17,6 +21,9 @@ pub var pointer_breath: Breath? = none
 pub var key_breath: Breath? = none
 var page_breath: Breath? = none
 pub var steady_breath: Breath? = none
+
+// The tune that the page is playing.
+pub var tune: Tune? = none
 
 pub live fingers = List.filled_by(workshop.current.holes.size, hole => @covered.has(hole))
 
@@ -89,13 +96,29 @@ task rest_when_away {
 }
 
 // Puts the fingers down, leaves them there, and blows for a moment.
-pub action puff(wanted: Fingering) {
+pub fn puff(wanted: Fingering) {
+  @tune = none
+  perform([Step { grip: Grip { fingering: wanted, breath: breath.normal }, time: puff_time }])
+}
+
+pub fn start_tune(chosen: Tune, steps: List<Step>) {
+  stop_blowing()
+  @tune = chosen
+  perform(steps)
+}
+
+action perform(steps: List<Step>) {
   restart if running
 
-  place_fingers(wanted)
-  @page_breath = breath.normal
-  await sleep(puff_time)
-  @page_breath = none
+  for step in steps {
+    place_fingers(step.grip.fingering)
+    @page_breath = step.grip.breath
+    await sleep(step.time - tonguing_time)
+    @page_breath = none
+    await sleep(tonguing_time)
+  }
+
+  @tune = none
 }
 
 fn place_fingers(wanted: [Bool]) {
@@ -107,7 +130,8 @@ fn place_fingers(wanted: [Bool]) {
 }
 
 pub fn stop_performing() {
-  puff.stop()
+  perform.stop()
+  @tune = none
   @page_breath = none
 }
 
@@ -120,4 +144,11 @@ task sound_selected_hole {
   if @strength is none and @held_keys.is_empty() {
     puff(fingering.plain(hole, workshop.current.holes.size))
   }
+}
+
+// A tighter tolerance may lock the tune that's playing, and take its Stop button away.
+task stop_for_new_tolerance {
+  restart on workshop.tolerance
+
+  stop_performing()
 }

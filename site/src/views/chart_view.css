@@ -34,7 +34,7 @@
 .note-card.odd { --ink: var(--odd); }
 button.note-card:hover { border-color: var(--ink); }
 .note-card[aria-current="true"] { border-color: var(--ink); box-shadow: 0 0 0 1.5px var(--ink); }
-.note-card.blank { --ink: var(--muted-foreground); border: 1px dashed light-dark(#d5ccb6, #39413f); background: none; }
+.note-card.blank { --ink: var(--muted-foreground); border: var(--blank-border); background: none; }
 .note-card.blank strong { font-weight: 400; }
 
 .tag {

@@ -1,0 +1,80 @@
+// Some old tunes, and how to play them on a particular whistle.
+import ./breath { Breath }
+import ./chart { Tolerance, Trial, closest }
+import ./fingering { Fingering }
+import ./pitch { Note, nearest_note }
+
+// In a score, a small letter is an octave above a capital, # sharpens, and a digit counts beats.
+// The tunes are in order of how much they ask of a whistle.
+pub table Tune | title: Str           | beat: Duration | score: Str {
+  buns         | "Hot Cross Buns"     | 220ms          | "E2 D2 C4 E2 D2 C4 C C C C D D D D E2 D2 C4"
+  lamb         | "Mary’s Little Lamb" | 300ms          | "E D C D E E E2 D D D2 E G G2 E D C D E E E E D D E D C4"
+  joy          | "Ode to Joy"         | 190ms          | "E2 E2 F2 G2 G2 F2 E2 D2 C2 C2 D2 E2 D3 C C4"
+  grace        | "Amazing Grace"      | 280ms          | "D2 G4 B G B4 A2 G4 E2 D4 D2 G4 B G B4 A2 d8"
+  world        | "Joy to the World"   | 150ms          | "c4 B3 A G6 F2 E4 D4 C6 G2 A6 A2 B6 B2 c8"
+  greensleeves | "Greensleeves"       | 190ms          | "A2 c4 d2 e3 f e2 d4 B2 G3 A B2 c3 B A2 G#3 F# G#2 A6"
+  elise        | "Für Elise"          | 210ms          | "e d# e d# e B d c A3 C E A B3 E G# B c4"
+  king         | "The Mountain King"  | 200ms          | "D E F G A F A2 G# E G#2 G D# G2 D E F G A F A d c A F A c4"
+}
+
+// A way to sound a note.
+pub data Grip { fingering: Fingering, breath: Breath }
+
+pub data Step { grip: Grip, time: Duration }
+
+pub type Arrangement = playable(steps: List<Step>) | lacking(notes: List<Note>)
+
+// What a whistle can sound in either octave, and the note that it starts from.
+pub type Compass { lowest: Note, grips: Map<Note, Grip> }
+
+// A written note, in semitones above C.
+data Written { semitones: Int, beats: Int }
+
+// A note on the chart keeps its charted fingering, and any other may be had by blowing hard.
+pub fn Compass.new(trials: [Trial], tolerance: Tolerance) -> Compass {
+  lowest = trials.map(trial => nearest_note(trial.pitch)).min() else 0
+  var grips = Map<Note, Grip>()
+  for note in lowest..lowest + 36 {
+    if closest(trials, note, :lower, tolerance) is some(trial) {
+      grips[note] = Grip { fingering: trial.fingering, breath: breath.normal }
+    } else if closest(trials, note, :upper, tolerance) is some(trial) {
+      grips[note] = Grip { fingering: trial.fingering, breath: breath.hard }
+    }
+  }
+
+  Compass { lowest, grips }
+}
+
+// Tries the tune in every key that starts in the whistle's first octave, and takes the lowest of
+// those that lack the fewest notes.
+pub fn Compass.arrange(self, tune: Tune) -> Arrangement {
+  written = tune.score.words().list().map(word => read_note(word))
+  needed = written.map(note => note.semitones)
+  bottom = needed.min() else 0
+  shifts = List.filled_by(12, i => @lowest + i - bottom)
+  shift = shifts.min_by(shift => @lacking(needed, shift).size) else 0
+  lacking = @lacking(needed, shift)
+  if not lacking.is_empty() { return :lacking(lacking) }
+  :playable(written.map(note => Step {
+    grip: @grips.get(note.semitones + shift) else panic("no note is lacking"),
+    time: tune.beat * note.beats,
+  }))
+}
+
+fn Compass.lacking(self, needed: [Int], shift: Int) -> List<Note> {
+  var notes = List<Note>()
+  for semitones in needed {
+    note = semitones + shift
+    if not @grips.has(note) and not notes.has(note) { notes.push(note) }
+  }
+
+  notes.sorted()
+}
+
+fn read_note(word: Str) -> Written {
+  natural = "C D EF G A Bc d ef g a b".bytes.find(word[0]) else panic("a note starts with a letter")
+  Written {
+    semitones: if word.has('#') { natural + 1 } else { natural },
+    beats: word[word.size - 1].to_digit(10) else 1,
+  }
+}

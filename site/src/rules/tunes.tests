@@ -1,0 +1,37 @@
+import ./samples { Plan, drilled, tin_whistle }
+import ./whistle { Whistle }
+
+fn arranged(built: Whistle, tune: Tune) -> Arrangement {
+  Compass(chart.try_every_fingering(built), 25).arrange(tune)
+}
+
+fn notes_heard(built: Whistle, steps: [Step]) -> List<Note> {
+  steps.map(step => nearest_note(breath.blow(built, step.grip.fingering, step.grip.breath).pitch))
+}
+
+test "a score is read by letter, sharp and length" {
+  expect read_note("C") == Written { semitones: 0, beats: 1 }
+  expect read_note("d#3") == Written { semitones: 15, beats: 3 }
+}
+
+test "a tune that can't be played says which notes it lacks" {
+  expect arranged(Whistle.plain(2655), :buns) == :lacking([76, 78])
+  expect arranged(drilled(2655, [(2180, 32)]), :buns) == :lacking([78])
+}
+
+test "a tin whistle plays a scale, with its top note blown hard" {
+  :playable(steps) = arranged(tin_whistle(), :world) else panic("it has a major scale")
+  expect notes_heard(tin_whistle(), steps[..8]) == [86, 85, 83, 81, 79, 78, 76, 74]
+  expect steps[0].grip.breath == breath.hard and steps[0].time == 600ms
+}
+
+test "whatever is playable keeps the tune's intervals" (plan: Plan) {
+  built = plan.build()
+  compass = Compass(chart.try_every_fingering(built), 40)
+  for tune in Tune.all {
+    :playable(steps) = compass.arrange(tune) else continue
+    written = tune.score.words().list().map(word => read_note(word).semitones)
+    heard = notes_heard(built, steps)
+    expect heard.map(note => note - heard[0]) == written.map(note => note - written[0])
+  }
+}

@@ -1,0 +1,55 @@
+import test_tabs { BrowserTab, css, open_tab, wait }
+import ./steps { drill_at, fingers_down, heard, silence }
+
+with test_tabs
+
+const buns = css(".songbook li:first-child .song")
+
+fn open_with_three_notes() -> BrowserTab {
+  tab = open_tab("/")
+  drill_at(tab, 218.0)
+  drill_at(tab, 190.0)
+  tab
+}
+
+test "a tune is unlocked by drilling the notes that it says it needs" {
+  tab = open_tab("/")
+  expect tab.texts(buns) == ["Hot Cross Buns Needs E5, F♯5"]
+  expect tab.is_visible("Your whistle can play 0 of 8.")
+  drill_at(tab, 218.0)
+  expect tab.texts(buns) == ["Hot Cross Buns Needs F♯5"]
+  drill_at(tab, 190.0)
+  expect tab.texts(buns) == ["Hot Cross Buns Hear it"]
+  expect tab.is_visible("Your whistle can play 1 of 8.")
+}
+
+test "a tune is played on the whistle's own fingerings, and then ends" {
+  tab = open_with_three_notes()
+  tab.click(buns)
+  wait(200ms)
+  for (note, fingers) in [("F♯5", "oo"), ("E5", "xo"), ("D5", "xx")] {
+    expect heard(tab).starts_with(note) and fingers_down(tab) == fingers
+    wait(440ms)
+  }
+
+  wait(7s)
+  expect heard(tab) == silence and tab.texts(buns) == ["Hot Cross Buns Hear it"]
+}
+
+test "a tune stops for its button, for the player, and for a change to the whistle" {
+  tab = open_with_three_notes()
+  for interruption in 0..5 {
+    tab.click(buns)
+    expect tab.texts(buns) == ["Hot Cross Buns Stop"]
+    match interruption {
+      0 => tab.click(buns)
+      1 => tab.press("s")
+      2 => tab.click("±40¢")
+      3 => tab.click(css(".cards li:first-child button"))
+      else => tab.click("Undo")
+    }
+
+    wait(1s)
+    expect heard(tab) == silence and not tab.has_text(buns, "Stop")
+  }
+}

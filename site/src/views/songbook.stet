@@ -1,0 +1,51 @@
+// The tunes, with which of them this whistle can play.
+import icons { Icon }
+import ../rules/pitch { note_name }
+import ../rules/tunes { Arrangement, Compass, Tune }
+import ../state/player
+import ../state/workshop
+
+live compass = Compass(workshop.trials, workshop.tolerance)
+live arrangements = Tune.all.map(tune => (tune, @compass.arrange(tune)))
+live playable_count = @arrangements.count(((_, arrangement)) => arrangement is :playable(_))
+
+pub view Songbook() {
+  <section class="songbook" aria-label="Tunes">
+    <header class="masthead">
+      <hgroup>
+        <h2>"Tunes"</h2>
+        <p>"Your whistle can play {@playable_count} of {Tune.all.size}."</p>
+      </hgroup>
+    </header>
+    <ul>
+      for (tune, arrangement) in @arrangements key tune {
+        <li><Song tune={tune} arrangement={arrangement}/></li>
+      }
+    </ul>
+  </section>
+}
+
+view Song(tune: Tune, arrangement: Arrangement) {
+  is_playing = player.tune == tune
+
+  match arrangement {
+    :playable(steps) => <button
+      class="song plain"
+      aria-pressed={is_playing}
+      on.click={if is_playing { player.stop_performing() } else { player.start_tune(tune, steps) }}
+    >
+      <Icon name={if is_playing { icons.square } else { icons.play }}/>
+      <strong>{tune.title}</strong>
+      " "
+      <small>
+        if is_playing { "Stop" } else { "Hear it" }
+      </small>
+    </button>
+    :lacking(notes) => <div class="song locked">
+      <Icon name={icons.lock}/>
+      <strong>{tune.title}</strong>
+      " "
+      <small>"Needs {notes.map(note => note_name(note)).join(", ")}"</small>
+    </div>
+  }
+}
