@@ -5,6 +5,7 @@ import ./state/player
 import ./state/speaker
 import ./state/workshop
 import ./views/bench { Bench }
+import ./views/catalog { Catalog }
 import ./views/chart_view { ChartView }
 import ./views/cutaway { Cutaway }
 import ./views/keys { Keys }
@@ -50,6 +51,7 @@ view Page() {
     </div>
     <ChartView/>
     <Songbook/>
+    <Catalog/>
     <toasts.ToastList/>
   </main>
 }

@@ -62,3 +62,19 @@ test "a card is played at normal breath, even over a steady hard one" {
   tab.click(css("button.note-card"))
   expect heard(tab) == "D5 ±0¢ 587.3 Hz"
 }
+
+test "the list has every fingering in order of pitch, and plays one that isn't charted" {
+  tab = open_tab("/")
+  tab.click("Show the list")
+  expect tab.texts(css("tbody tr")) == ["No holes D5 ±0¢ 587.3 Hz D6 ±0¢ Plain Yes"]
+  drill_at(tab, 218.0)
+  drill_at(tab, 186.0)
+  expect tab.texts(css("tbody tr")) == [
+    "●● D5 −1¢ 587.0 Hz D6 −3¢ Plain Yes",
+    "●○ E5 +6¢ 661.5 Hz E6 −8¢ Plain Yes",
+    "○● F♯5 +2¢ 740.8 Hz F6 +7¢ Odd Yes",
+    "○○ F♯5 +33¢ 754.2 Hz F♯6 +6¢ Plain No",
+  ]
+  tab.click("○○")
+  expect heard(tab) == "F♯5 +33¢ 754.2 Hz"
+}

@@ -26,7 +26,7 @@ pub fn key_up(event: KeyEvent) {
     player.release_key(hole)
   } else if event.code == "Space" {
     // Some browsers would otherwise press whichever button has the focus.
-    if not event.in_text_field { event.prevent_default() }
+    if player.key_breath is not none { event.prevent_default() }
     player.blow_by_key(none)
   } else if event.key == "Shift" and player.key_breath is not none {
     blow(event)

@@ -1,0 +1,92 @@
+// A table of every fingering, including those that didn't make the chart.
+import fields
+import extra/data_table { column }
+import ../rules/chart { Trial }
+import ../rules/fingering { oddness, spelled }
+import ../rules/pitch { Pitch, cents_from, nearest_note }
+import ../state/player
+import ../state/workshop
+
+data Row {
+  holes: Text,
+  note: Text,
+  cents: Int,
+  pitch: Pitch,
+  overblown: Pitch,
+  kind: Text,
+  charted: Text,
+}
+
+pub Row is fields.Fields
+
+fn row_for(trial: Trial, is_charted: Bool) -> Row {
+  Row {
+    holes: spelled(trial.fingering),
+    note: pitch.name(trial.pitch),
+    cents: cents_from(nearest_note(trial.pitch), trial.pitch),
+    pitch: trial.pitch,
+    overblown: trial.overblown,
+    kind: if oddness(trial.fingering) > 0 { "Odd" } else { "Plain" },
+    charted: if is_charted { "Yes" } else { "No" },
+  }
+}
+
+fn play(row: Row) {
+  trial = workshop.trials.first_where(trial => spelled(trial.fingering) == row.holes) else return
+  player.puff(trial.fingering)
+}
+
+pub view Catalog() {
+  var is_open = false
+
+  <section class="catalog" aria-label="Every fingering">
+    <header class="masthead">
+      <hgroup>
+        <h2>"Every fingering"</h2>
+        <p>"Hear the ones that fall between the notes, too."</p>
+      </hgroup>
+      <button class="small" aria-expanded={@is_open} on.click={@is_open = not @is_open}>
+        if @is_open { "Hide the list" } else { "Show the list" }
+      </button>
+    </header>
+    if @is_open { <Listing/> }
+  </section>
+}
+
+view Listing() {
+  live charted = workshop.entries.filter_map(entry => entry.trial)
+  live rows = workshop.trials.map(trial => row_for(trial, @charted.has(trial)))
+  live columns = [
+    column("holes", "Fingering", sortable: false),
+    column("note", "Note", sortable: false, filter: true),
+    column("cents", "Tuning", numeric: true),
+    column("pitch", "Frequency", numeric: true),
+    column("overblown", "Blown hard", numeric: true),
+    column("kind", "Kind", filter: true),
+    column("charted", "Charted", filter: true),
+  ]
+  live table = data_table.table(@rows, row => "id{row.holes}", @columns, default_sort: "pitch")
+
+  // The table's own controls need Space, so it doesn't blow from here.
+  <div role="presentation" on.keydown.space={event.stop_propagation()}>
+    <div class="row filters">
+      for filtered in @columns.filter(it => it.filter) key filtered.field {
+        <data_table.Filter table={@table} field={filtered.field}/>
+      }
+    </div>
+    <data_table.Table table={@table} label="Fingerings">
+      view cell(row, field) {
+        match field {
+          "holes" => <button class="small holes" on.click={play(row)}>
+            if row.holes.is_empty() { "No holes" } else { {row.holes} }
+          </button>
+          "cents" => "{pitch.tuning(row.pitch)}"
+          "pitch" => "{pitch.in_hertz(row.pitch)}"
+          "overblown" => "{pitch.describe(row.overblown)}"
+          else => "{@table.cell_text(row, field)}"
+        }
+      }
+    </data_table.Table>
+    <data_table.Footer table={@table}/>
+  </div>
+}
