@@ -45,6 +45,7 @@ h2 { font: 600 1.3rem var(--font-heading); }
 
 .masthead hgroup { display: flex; flex-wrap: wrap; align-items: baseline; gap: 0 1rem; }
 .masthead p { color: var(--muted-foreground); }
+.masthead .actions { --gap: 0.3rem; }
 
 .stage {
   display: grid;

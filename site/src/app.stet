@@ -1,4 +1,3 @@
-import icons { Icon }
 import widgets/shortcuts { Command }
 import widgets/toasts
 import ./state/player
@@ -9,6 +8,7 @@ import ./views/catalog { Catalog }
 import ./views/chart_view { ChartView }
 import ./views/cutaway { Cutaway }
 import ./views/keys { Keys }
+import ./views/masthead { Masthead }
 import ./views/mouth { Mouth }
 import ./views/songbook { Songbook }
 import ./views/tools { Tools }
@@ -54,42 +54,4 @@ view Page() {
     <Catalog/>
     <toasts.ToastList/>
   </main>
-}
-
-view Masthead() {
-  <header class="masthead">
-    <hgroup>
-      <h1>"Drill Your Own Whistle"</h1>
-      <p>"Make some holes, play it, and see which odd fingerings it allows."</p>
-    </hgroup>
-    <div class="row">
-      <button
-        class="ghost icon"
-        aria-label="Undo"
-        title="Undo"
-        disabled={not workshop.can_undo}
-        on.click={workshop.step_back()}
-      >
-        <Icon name={icons.undo_2}/>
-      </button>
-      <button
-        class="ghost icon"
-        aria-label="Redo"
-        title="Redo"
-        disabled={not workshop.can_redo}
-        on.click={workshop.step_forward()}
-      >
-        <Icon name={icons.redo_2}/>
-      </button>
-      <button
-        class="ghost icon"
-        aria-label="Mute"
-        title="Mute"
-        aria-pressed={speaker.is_muted}
-        on.click={speaker.toggle_mute()}
-      >
-        <Icon name={if speaker.is_muted { icons.volume_x } else { icons.volume_2 }}/>
-      </button>
-    </div>
-  </header>
 }

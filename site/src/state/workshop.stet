@@ -4,22 +4,22 @@
 // has been settled.
 import extra/undo
 import widgets/toasts
+import ../rules/blueprint { Pattern }
 import ../rules/chart { Tolerance }
 import ../rules/maker
 import ../rules/whistle { Hole, Position, Refusal, Whistle }
+import ./shelf
 
-// A plain tube of this length sounds D5, as the commonest tin whistle does.
-const first_length = 2655
 pub const bit_radius = 32
 
-pub var current = Whistle.plain(first_length)
+pub var current = shelf.saved() else Pattern.plain.build()
 pub var selected: Size? = none
 pub var tolerance: Tolerance = 25
 
 // The selected hole as it was when the pointer took hold of it, for as long as that drag lasts.
 pub var grabbed: Hole? = none
 
-var settled = Whistle.plain(first_length)
+var settled = @current
 var history = undo.History<Whistle>.new()
 
 pub live trials = chart.try_every_fingering(@current)
@@ -78,6 +78,13 @@ pub fn plug_selected() {
 
 pub fn cut(length: Int) { @current.cut(length) }
 
+pub fn start_from(pattern: Pattern) {
+  settle()
+  @selected = none
+  @current = pattern.build()
+  settle()
+}
+
 pub fn set_tolerance(cents: Tolerance) { @tolerance = cents }
 
 // Ends any drag, and keeps what it did.
@@ -86,6 +93,7 @@ pub fn settle() {
   if @current == @settled { return }
   @history.record(@settled)
   @settled = @current
+  shelf.save(@settled)
 }
 
 // Ends any drag, and takes back what it did.
@@ -107,4 +115,14 @@ pub fn step_forward() {
 fn show_settled() {
   if @settled.holes.size != @current.holes.size { @selected = none }
   @current = @settled
+  shelf.save(@settled)
+}
+
+// Looking at a friend's whistle doesn't replace the saved one, and Undo goes back to that.
+task open_link {
+  linked = shelf.linked() else return
+  if linked == @settled { return }
+  @history.record(@settled)
+  @settled = linked
+  @current = linked
 }

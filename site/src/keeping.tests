@@ -1,0 +1,58 @@
+import test_tabs { css, open_blank_tab, open_tab }
+import ./steps { drill_at, hole_notes }
+
+with test_tabs
+
+test "the whistle is still there after a reload, and so is an Undo" {
+  tab = open_tab("/")
+  drill_at(tab, 218.0)
+  drill_at(tab, 186.0)
+  tab.click("Undo")
+  tab.reload()
+  expect hole_notes(tab) == ["E5"]
+}
+
+test "a pattern replaces the whistle, and can be undone" {
+  tab = open_tab("/")
+  drill_at(tab, 218.0)
+  tab.click("Start from")
+  tab.click("A tin whistle in D")
+  expect hole_notes(tab) == ["C♯6", "B5", "A5", "G5", "F♯5", "E5"]
+  expect tab.texts(css(".tally")) == ["64 fingerings tried · 10 notes found · 3 odd"]
+  tab.click("Undo")
+  expect hole_notes(tab) == ["E5"]
+}
+
+test "a copied link shows the whistle to a friend, whose own is kept until they change it" {
+  tab = open_tab("/")
+  drill_at(tab, 218.0)
+  tab.click("Copy link")
+  query = (tab.copied() else "").cut('?').1 else ""
+  expect query == "whistle=2655_2180-32"
+
+  friend = open_blank_tab(browser: "friend")
+  friend.store(:local, "whistle", "2655_1860-32")
+  friend.visit("/?{query}")
+  expect hole_notes(friend) == ["E5"] and friend.stored(:local, "whistle") == "2655_1860-32"
+  friend.click("Undo")
+  expect hole_notes(friend) == ["F♯5"]
+  friend.click("Redo")
+  drill_at(friend, 186.0)
+  friend.reload()
+  expect hole_notes(friend) == ["F♯5", "E5"]
+}
+
+test "a link with overlapping holes is refused, and damaged storage gives a plain tube" {
+  tab = open_blank_tab()
+  tab.store(:local, "whistle", "nonsense")
+  tab.visit("/?whistle=2655_1800-30_1810-30")
+  expect tab.is_visible("The whistle in that link is damaged.") and hole_notes(tab).is_empty()
+}
+
+test "a browser that can't save says so once" {
+  tab = open_tab("/")
+  tab.set_storage_full(true)
+  for _ in 0..2 { tab.click("Drill a hole") }
+
+  expect tab.count(css(".toast"), showing: "won't save") == 1 and hole_notes(tab).size == 2
+}

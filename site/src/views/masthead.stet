@@ -1,0 +1,54 @@
+// The page's title, and the commands that act on the whole whistle.
+import icons { Icon }
+import widgets/menus
+import ../rules/blueprint { Pattern }
+import ../state/shelf
+import ../state/speaker
+import ../state/workshop
+
+pub view Masthead() {
+  <header class="masthead">
+    <hgroup>
+      <h1>"Drill Your Own Whistle"</h1>
+      <p>"Make some holes, play it, and see which odd fingerings it allows."</p>
+    </hgroup>
+    <div class="row actions">
+      <menus.Menu class="small">
+        view label() { "Start from" <Icon name={icons.chevron_down}/> }
+        for pattern in Pattern.all {
+          <menus.MenuItem on.click={workshop.start_from(pattern)}>{pattern.title}</menus.MenuItem>
+        }
+      </menus.Menu>
+      <button class="small" on.click={shelf.copy_link(workshop.current)}>
+        <Icon name={icons.link}/>"Copy link"
+      </button>
+      <button
+        class="ghost icon"
+        aria-label="Undo"
+        title="Undo"
+        disabled={not workshop.can_undo}
+        on.click={workshop.step_back()}
+      >
+        <Icon name={icons.undo_2}/>
+      </button>
+      <button
+        class="ghost icon"
+        aria-label="Redo"
+        title="Redo"
+        disabled={not workshop.can_redo}
+        on.click={workshop.step_forward()}
+      >
+        <Icon name={icons.redo_2}/>
+      </button>
+      <button
+        class="ghost icon"
+        aria-label="Mute"
+        title="Mute"
+        aria-pressed={speaker.is_muted}
+        on.click={speaker.toggle_mute()}
+      >
+        <Icon name={if speaker.is_muted { icons.volume_x } else { icons.volume_2 }}/>
+      </button>
+    </div>
+  </header>
+}
