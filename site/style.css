@@ -45,6 +45,7 @@ h2 { font: 600 1.3rem var(--font-heading); }
 
 .masthead hgroup { display: flex; flex-wrap: wrap; align-items: baseline; gap: 0 1rem; }
 .masthead p { color: var(--muted-foreground); }
+.masthead button.small:not([aria-pressed]) { border: 1px solid var(--border); background: var(--sheet); }
 .masthead .actions { --gap: 0.3rem; }
 
 .stage {
@@ -61,7 +62,13 @@ h2 { font: 600 1.3rem var(--font-heading); }
 .stage button.small:hover:enabled { background: #ffffff26; }
 .stage button.small[aria-pressed="true"]:enabled { background: var(--air); color: var(--slate-deep); }
 
-.workbench { display: grid; align-content: space-between; gap: 0.5rem; padding: 0.75rem 1rem 1rem; }
+.workbench {
+  display: grid;
+  grid-template-columns: minmax(0, 1fr);
+  align-content: space-between;
+  gap: 0.5rem;
+  padding: 0.75rem 1rem 1rem;
+}
 
 @media (width < 60rem) {
   .stage { grid-template-columns: minmax(0, 1fr); }

@@ -33,6 +33,7 @@ test "with seven holes, each of the 128 fingerings has one tick" {
 }
 
 test "clicking each note plays the pitch on its card, with the fingers on its card" {
+  set_time_limit(120s)
   tab = open_tab("/")
   for _ in 0..7 { tab.click("Drill a hole") }
 

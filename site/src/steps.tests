@@ -33,7 +33,7 @@ pub fn take_hold_at(tab: BrowserTab, millimeters: F64) {
 // What the tuner shows, which is `silence` if nobody is blowing.
 pub fn heard(tab: BrowserTab) -> Text { tab.texts(css(".tuner")).join("") }
 
-pub const silence = "Breath Press and hold the pad to blow"
+pub const silence = "Breath Hold the pad to blow"
 
 // The fingers that are down, such as "xo".
 pub fn fingers_down(tab: BrowserTab) -> Text {

@@ -3,6 +3,7 @@ svg.aiming { cursor: crosshair; }
 text { text-anchor: middle; }
 
 .invitation { pointer-events: none; fill: var(--brass); font: italic 22px var(--font-heading); }
+.hint { fill: var(--brass); font: italic 15px var(--font-heading); text-anchor: start; }
 
 .hole { cursor: move; outline: none; }
 .hole:focus-visible .grip { stroke: var(--chalk); stroke-dasharray: 3 3; }
@@ -21,8 +22,12 @@ text { text-anchor: middle; }
 .preview rect { fill: var(--chalk); }
 .preview text { fill: var(--slate); font-size: 13px; font-weight: 600; }
 
+@media (pointer: coarse) {
+  .grip { stroke: transparent; stroke-width: 28; }
+}
+
 @media (width < 40rem) {
   .invitation { font-size: 36px; }
   .note { font-size: 27px; translate: 0 14px; }
-  .cents { display: none; }
+  .cents, .hint { display: none; }
 }

@@ -9,6 +9,7 @@ import ./tube { Ruler, Tube }
 
 const height = 176.0
 const label_gap = 62.0
+const hint_width = 260.0
 
 // How far from the middle of the tube a click still drills it.
 const reach = 40.0
@@ -74,6 +75,11 @@ pub view Bench() {
     />
     for index, hole in workshop.current.holes key index {
       <DrilledHole index={index} hole={hole}/>
+    }
+    // The hint makes way for a hole's label.
+    if @label_xs.first() is some(first) and first > hint_width {
+      <text class="hint" x={drawing.beak_x} y="20">"Drag a hole sideways to move it,"</text>
+      <text class="hint" x={drawing.beak_x} y="39">"or up to widen it."</text>
     }
     if @aim is some(position) {
       <Preview position={position}/>

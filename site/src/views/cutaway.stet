@@ -97,7 +97,7 @@ view Mouthpiece() {
 
 view Finger(index: Size, hole: Hole) {
   is_down = player.fingers.get(index) == true
-  half = max(@scale.size_of(hole.radius) + 3.0, 13.0)
+  half = max(@scale.size_of(hole.radius) + 3.0, 11.0)
 
   <g
     class="finger"

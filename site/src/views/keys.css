@@ -1,5 +1,5 @@
-.keys { display: flex; flex-wrap: wrap; align-items: center; justify-content: space-between; gap: 0.5rem 1rem; }
-.keys p { color: var(--chalk-dim); font-size: 0.85rem; }
+.keys { display: flex; align-items: center; justify-content: space-between; gap: 0.5rem 1rem; }
+.keys p { flex: 1; text-align: center; color: var(--chalk-dim); font-size: 0.85rem; }
 kbd { border-color: #ffffff30; background: #ffffff10; color: var(--chalk); }
 
 .caps { display: flex; gap: 0.3rem; }
@@ -23,7 +23,7 @@ kbd { border-color: #ffffff30; background: #ffffff10; color: var(--chalk); }
 .cap:disabled { opacity: 0.18; }
 
 @media (width < 40rem) {
-  .caps, .cap { flex: 1; }
+  .caps, .cap { flex: 1; min-width: 0; }
   .cap { height: 3rem; }
   .keys p, .toggle { display: none; }
 }

@@ -98,7 +98,7 @@ view Tuner() {
       </div>
     } else {
       <strong class="silent">"Breath"</strong>
-      <span>"Press and hold the pad to blow"</span>
+      <span>"Hold the pad to blow"</span>
       <div class="dial"></div>
     }
   </div>

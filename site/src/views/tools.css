@@ -1,4 +1,4 @@
-.tools, .cluster { display: flex; flex-wrap: wrap; align-items: center; gap: 0.4rem 0.75rem; }
+.tools, .cluster { display: flex; align-items: center; gap: 0.4rem 0.75rem; }
 .tools { justify-content: space-between; min-height: 2.9rem; }
 .tools p { color: var(--chalk-dim); }
 
@@ -6,6 +6,18 @@
 .selection strong { color: var(--air); }
 
 label { gap: 0; width: 8.5rem; margin: 0; }
-.caption { display: flex; justify-content: space-between; color: var(--chalk-dim); font-size: 0.78rem; font-weight: 400; }
+.caption { display: flex; justify-content: space-between; color: var(--chalk-dim); font-size: 0.78rem; font-weight: 400; white-space: nowrap; }
 .caption b { color: var(--chalk); font-variant-numeric: tabular-nums; }
 input { width: 100%; min-width: 0; height: 1.4rem; min-height: 0; accent-color: var(--brass); }
+
+/* The hole's tools always have their row, so that picking a hole never moves it from under the pointer. */
+@media (width < 70rem) {
+  .tools { display: grid; grid-template: 2.6rem 3rem / minmax(0, 1fr); }
+  label { flex: 1; min-width: 0; max-width: 14rem; }
+}
+
+@media (width < 40rem) {
+  .selection { gap: 0.4rem; padding-inline: 0.4rem; }
+  .selection strong { display: none; }
+  .caption { font-size: 0.7rem; }
+}

@@ -1,0 +1,16 @@
+import test_tabs { css, open_tab }
+import ./steps { bench }
+
+with test_tabs
+
+test "the page fits each screen, and picking a hole doesn't move the bench" {
+  set_time_limit(120s)
+  tab = open_tab("/?whistle=2655_1860-32_2180-32")
+  tab.resize(each(340, 700, 1000, 1130), 800)
+  before = tab.bounding_box(bench)
+  tab.focus("Hole 1")
+  expect tab.is_visible("Plug") and tab.bounding_box(bench) == before
+  expect not tab.overflows_horizontally(css(".stage"))
+  tab.click("Show the list")
+  expect not tab.overflows_horizontally(css("html"))
+}
