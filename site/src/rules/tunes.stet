@@ -34,7 +34,7 @@ data Written { semitones: Int, beats: Int }
 pub fn Compass.new(trials: [Trial], tolerance: Tolerance) -> Compass {
   lowest = trials.map(trial => nearest_note(trial.pitch)).min() else 0
   var grips = Map<Note, Grip>()
-  for note in lowest..lowest + 36 {
+  for note in lowest..lowest + 3 * 12 {
     if closest(trials, note, :lower, tolerance) is some(trial) {
       grips[note] = Grip { fingering: trial.fingering, breath: breath.normal }
     } else if closest(trials, note, :upper, tolerance) is some(trial) {
@@ -45,13 +45,13 @@ pub fn Compass.new(trials: [Trial], tolerance: Tolerance) -> Compass {
   Compass { lowest, grips }
 }
 
-// Tries the tune in every key that starts in the whistle's first octave, and takes the lowest of
-// those that lack the fewest notes.
+// Tries the tune in every key that starts in the whistle's first two octaves, and takes the lowest
+// of those that lack the fewest notes.
 pub fn Compass.arrange(self, tune: Tune) -> Arrangement {
   written = tune.score.words().list().map(word => read_note(word))
   needed = written.map(note => note.semitones)
   bottom = needed.min() else 0
-  shifts = List.filled_by(12, i => @lowest + i - bottom)
+  shifts = List.filled_by(2 * 12, i => @lowest + i - bottom)
   shift = shifts.min_by(shift => @lacking(needed, shift).size) else 0
   lacking = @lacking(needed, shift)
   if not lacking.is_empty() { return :lacking(lacking) }

@@ -35,3 +35,9 @@ test "whatever is playable keeps the tune's intervals" (plan: Plan) {
     expect heard.map(note => note - heard[0]) == written.map(note => note - written[0])
   }
 }
+
+test "a tune is found even if its notes are all more than an octave above the lowest" {
+  notes: List<Note> = [67, 81, 83, 85]
+  trials = notes.map(note => Trial { fingering: [], pitch: 100 * note, overblown: 0 })
+  expect Compass(trials, 25).arrange(:buns) is :playable(_)
+}
