@@ -106,3 +106,21 @@ test "the button stops at seven holes, and Undo takes each of them back" {
 
   expect holes(tab).is_empty() and tab.is_disabled("Undo")
 }
+
+test "leaving the window ends a drag where it is" {
+  tab = open_with_a_hole()
+  take_hold_at(tab, 218.0)
+  aim_at(tab, 186.0)
+  tab.hide()
+  tab.show()
+  aim_at(tab, 120.0)
+  expect holes(tab) == ["6.4 mm wide at 186.0 mm, F♯5 +2¢"]
+}
+
+test "playing while a plugged hole's neighbor has the focus doesn't pick that one" {
+  tab = open_with_a_hole()
+  drill_at(tab, 186.0)
+  tab.press_in("Hole 1", "delete")
+  tab.press("s")
+  expect holes(tab) == [first_hole] and not tab.is_visible("Plug")
+}

@@ -34,7 +34,10 @@ fn hover(event: PointerEvent) {
 }
 
 // The arrow keys move a hole by half a millimeter, or by a tenth with Shift, and change its width.
+// Delete and Backspace plug it.
 fn nudge(index: Size, event: KeyEvent) {
+  if not (event.key.starts_with("Arrow") or event.key is "Delete" | "Backspace") { return }
+  event.prevent_default()
   workshop.select(index)
   hole = workshop.current.holes[index]
   step = if event.shift { 1 } else { 5 }
@@ -43,11 +46,9 @@ fn nudge(index: Size, event: KeyEvent) {
     "ArrowRight" => workshop.move_selected(hole.position + step)
     "ArrowUp" => workshop.resize_selected(hole.radius + 1)
     "ArrowDown" => workshop.resize_selected(hole.radius - 1)
-    "Delete" | "Backspace" => if not event.repeat { workshop.plug_selected() }
-    else => return
+    else => if not event.repeat { workshop.plug_selected() }
   }
 
-  event.prevent_default()
   workshop.settle()
 }
 

@@ -45,3 +45,11 @@ pub fn drop(event: PointerEvent) {
 pub fn cancel(event: PointerEvent) {
   if is_dragging(event) { workshop.abandon() }
 }
+
+// The button may be let go in another window, where the page would never hear of it.
+task drop_when_away {
+  loop {
+    await Window.wait_for(["blur"])
+    workshop.settle()
+  }
+}
