@@ -26,3 +26,18 @@ test "a hole that doesn't fit is refused, with the reason" {
   expect tab.is_visible("Seven holes is the most. Plug one to drill another.")
   expect hole_notes(tab).size == 7
 }
+
+test "a hole is drawn to scale, and in the same place in both pictures" {
+  // This tube is 220 mm long and is drawn 880 wide from x = 100, so a millimeter is 4.
+  tab = open_tab("/?whistle=2200_1500-30")
+  expect tab.attribute(css(".opening"), "cx") == "700"
+    and tab.attribute(css(".opening"), "r") == "12"
+  expect tab.attribute(css(".finger"), "transform") == "translate(700 58)"
+  expect (tab.attribute(css(".wall"), "d") else "").contains("H 688 M 712 58")
+}
+
+test "nothing that's done at random breaks the page" {
+  set_time_limit(3m)
+  tab = open_tab(each("/", "/?whistle=2000_615-15_665-15_1925-55"))
+  tab.run_random_steps(60)
+}

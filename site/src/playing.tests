@@ -110,6 +110,7 @@ fn drawn_wave(tab: BrowserTab) -> List<F64> {
 }
 
 test "a plain tube's wave is drawn as one arch, and as two when it's overblown" {
+  set_time_limit(120s)
   tab = open_tab("/")
   for half_waves in [1.0, 2.0] {
     wave = drawn_wave(tab)
