@@ -23,6 +23,7 @@ test "a new hole adds its note, unless that's not close enough" {
   expect charted(tab) == ["D5 −1¢ 587.0 Hz"]
   expect tally(tab) == "2 fingerings tried · 1 note found · 0 odd"
   expect tab.count(css(".blank .ticks line")) == 1
+  expect tab.attribute(css(".blank .ticks line"), "x1") == "21"
 }
 
 test "with seven holes, each of the 128 fingerings has one tick" {

@@ -146,3 +146,10 @@ test "a hole sounds as it's worked on, but doesn't disturb someone who's playing
   tab.type("Position", "1860")
   expect heard(tab) == "D5 −1¢ 587.0 Hz"
 }
+
+test "the hand on the keys takes over from fingers that were clicked down" {
+  tab = open_with_two_holes()
+  tab.click("Cover hole 2")
+  tab.key_down("s")
+  expect fingers_down(tab) == "xo"
+}

@@ -53,3 +53,19 @@ test "a tune stops for its button, for the player, and for a change to the whist
     expect heard(tab) == silence and not tab.has_text(buns, "Stop")
   }
 }
+
+test "a tune goes by the chart's tolerance" {
+  // This whistle's E is sharp, and is still over 10 cents sharp when it's blown hard.
+  tab = open_tab("/?whistle=2655_1860-32_2130-32")
+  expect tab.texts(buns) == ["Hot Cross Buns Hear it"]
+  tab.click("±10¢")
+  expect tab.has_text(buns, "Needs E")
+}
+
+test "a note above the chart is played by blowing hard" {
+  tab = open_tab("/")
+  tab.click("Start from")
+  tab.click("A tin whistle in D")
+  tab.click(css(".song", showing: "Joy to the World"))
+  expect heard(tab) == "D6 +1¢ 1175.3 Hz" and fingers_down(tab) == "xxxxxx"
+}
