@@ -1,5 +1,6 @@
 import widgets/shortcuts { Command }
 import widgets/toasts
+import widgets/tooltips
 import ./state/player
 import ./state/speaker
 import ./state/workshop
@@ -36,7 +37,7 @@ fn press(event: KeyEvent) {
   }
 }
 
-// A finger only counts as leave to make sound once it has been lifted.
+// On a touch screen, a browser only allows sound once a finger has been lifted.
 view Page() {
   <main
     on.keydown={press(event)}
@@ -53,5 +54,6 @@ view Page() {
     <Songbook/>
     <Catalog/>
     <toasts.ToastList/>
+    <tooltips.Tooltips/>
   </main>
 }

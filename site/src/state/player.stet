@@ -54,12 +54,10 @@ pub fn release_key(hole: Size) {
 pub fn toggle_sticky_keys() { @has_sticky_keys = not @has_sticky_keys }
 
 pub fn blow_by_pointer(amount: Breath?) {
-  if amount is not none { stop_performing() }
   @pointer_breath = amount
-  if amount is not none and @steady_breath is not none {
-    stop_performing()
-    @steady_breath = amount
-  }
+  if amount is none { return }
+  stop_performing()
+  if @steady_breath is not none { @steady_breath = amount }
 }
 
 pub fn blow_by_key(amount: Breath?) {

@@ -67,7 +67,7 @@ pub view Keys() {
     <button
       class="small toggle"
       aria-pressed={player.has_sticky_keys}
-      title="For keyboards that can't hold many keys at once"
+      data-tip="For keyboards that can't hold many keys at once"
       on.click={player.toggle_sticky_keys()}
     >
       "Sticky keys"

@@ -25,7 +25,7 @@ pub view Masthead() {
       <button
         class="ghost icon"
         aria-label="Undo"
-        title="Undo"
+        data-tip="Undo"
         disabled={not workshop.can_undo}
         on.click={workshop.step_back()}
       >
@@ -34,7 +34,7 @@ pub view Masthead() {
       <button
         class="ghost icon"
         aria-label="Redo"
-        title="Redo"
+        data-tip="Redo"
         disabled={not workshop.can_redo}
         on.click={workshop.step_forward()}
       >
@@ -43,7 +43,7 @@ pub view Masthead() {
       <button
         class="ghost icon"
         aria-label="Mute"
-        title="Mute"
+        data-tip="Mute"
         aria-pressed={speaker.is_muted}
         on.click={speaker.toggle_mute()}
       >

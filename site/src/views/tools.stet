@@ -51,12 +51,12 @@ view HoleTools(index: Size, hole: Hole) {
     />
     <button
       class="small"
-      title="Slide this hole to its nearest note"
+      data-tip="Slide this hole to its nearest note"
       on.click={workshop.tune_selected()}
     >
       "Tune"
     </button>
-    <button class="small" title="Fill this hole in" on.click={workshop.plug_selected()}>
+    <button class="small" data-tip="Fill this hole in" on.click={workshop.plug_selected()}>
       "Plug"
     </button>
   </div>
