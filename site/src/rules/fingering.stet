@@ -21,10 +21,7 @@ pub fn all(hole_count: Size) -> List<Fingering> {
   prove every wanted: Fingering {
     if wanted.size == hole_count { covered.has(wanted) or open.has(wanted) }
   } by {
-    if wanted.size == hole_count {
-      prove shorter.has(wanted[1..])
-      prove wanted == [wanted[0]] + wanted[1..]
-    }
+    if wanted.size == hole_count { prove shorter.has(wanted[1..]) }
   }
 
   covered + open
