@@ -1,31 +1,38 @@
+import ./blueprint { Pattern }
+import ./second_method { carry_down }
 import ./samples { Plan, drilled, fingers, from_bits, tin_whistle }
-
-// This checks the model another way. It carries the pressure and its slope down from the window by
-// transfer matrices, and a resonance is where the pressure that reaches the far end is zero.
-fn pressure_at_far_end(built: Whistle, fingering: [Bool], cents: Pitch) -> F64 {
-  k = tau * pitch.hertz(cents) / 345_000.0
-  var at = -24.0, pressure = 0.0, slope = 1.0
-  for i, hole in built.holes {
-    turn = k * (F64(hole.position) / 10.0 - at)
-    (pressure, slope) =
-      (pressure * turn.cos() + slope * turn.sin(), slope * turn.cos() - pressure * turn.sin())
-    radius = F64(hole.radius) / 10.0
-    area = radius * radius / 49.0
-    slope += pressure * (if fingering[i] { -area * k } else { area / (1.0 + 1.5 * radius) / k })
-    at = F64(hole.position) / 10.0
-  }
-
-  last_turn = k * (F64(built.length) / 10.0 + 4.27 - at)
-  pressure * last_turn.cos() + slope * last_turn.sin()
-}
 
 test "every pitch is within a cent of a resonance" (plan: Plan, bits: u8, register: Register) {
   built = plan.build()
   fingering = from_bits(bits, built)
   found = pitch_of(built, fingering, register)
-  flat = pressure_at_far_end(built, fingering, found - 1)
-  sharp = pressure_at_far_end(built, fingering, found + 1)
+  flat = carry_down(built, fingering, F64(found - 1)).pressure
+  sharp = carry_down(built, fingering, F64(found + 1)).pressure
   expect flat * sharp <= 0.0
+}
+
+// Rounding to a whole cent accounts for half of one.
+fn sounds_the_named_resonances(built: Whistle, fingering: [Bool]) -> Bool {
+  (normal, hard) = second_method.sounded(built, fingering)
+  (F64(pitch_of(built, fingering, :lower)) - normal).abs() < 0.51
+    and (F64(pitch_of(built, fingering, :upper)) - hard).abs() < 0.51
+}
+
+test "each breath sounds the resonance that README.md names" (plan: Plan, bits: u8) {
+  built = plan.build()
+  expect sounds_the_named_resonances(built, from_bits(bits, built))
+}
+
+test "so does every fingering of every ready-made whistle" {
+  set_time_limit(120s)
+  built = each(Pattern.all).build()
+  for bits in 0..1 << built.holes.size {
+    expect sounds_the_named_resonances(built, from_bits(u8(bits), built))
+  }
+}
+
+test "a hard breath takes the resonance above the octave, where that's the nearer one" {
+  expect pitch.describe(pitch_of(tin_whistle(), fingers("xoxxoo"), :upper)) == "C7 +38¢"
 }
 
 test "a hard breath always gives a higher note" (plan: Plan, bits: u8) {
