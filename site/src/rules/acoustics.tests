@@ -1,5 +1,7 @@
+import random
 import ./blueprint { Pattern }
 import ./second_method { carry_down }
+import ./whistle { Hole }
 import ./samples { Plan, drilled, fingers, from_bits, tin_whistle }
 
 test "every pitch is within a cent of a resonance" (plan: Plan, bits: u8, register: Register) {
@@ -29,6 +31,31 @@ test "so does every fingering of every ready-made whistle" {
   for bits in 0..1 << built.holes.size {
     expect sounds_the_named_resonances(built, from_bits(u8(bits), built))
   }
+}
+
+// Each of these has a resonance that's shut in at the foot, with a thousandth of its strength at
+// the window.
+test "the breath doesn't sound a resonance that a row of wide open holes shuts away" {
+  built = blueprint.read(
+    each(
+      "3771_821-55_1214-55_1546-55_2019-55_2149-55_2304-55_2458-55",
+      "3555_837-55_1037-55_1217-55_1511-55_1645-55_2008-55_2202-55",
+      "3271_701-55_944-55_1202-55_1435-55_1653-55_1869-55_2144-55",
+    )
+  ) else panic("it can be drilled")
+
+  expect sounds_the_named_resonances(built, fingers("ooooooo"))
+}
+
+// A generated plan seldom has this many wide holes, where a resonance is hardest to pin down.
+test "nor does it on any other row of wide holes" (seed: u32) {
+  var rng = random.new(seed)
+  var built = Whistle.plain(4000)
+  while built.holes.size < 7 {
+    _ = built.drill(Hole { position: 655 + rng.below(1900), radius: 55 }) catch _ { continue }
+  }
+
+  expect sounds_the_named_resonances(built, fingers("ooooooo"))
 }
 
 test "a hard breath takes the resonance above the octave, where that's the nearer one" {

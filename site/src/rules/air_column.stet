@@ -15,8 +15,11 @@ const window_correction = 24.0
 const foot_correction = 0.61 * bore
 const hole_correction_per_radius = 1.5
 
-// A resonance is then bracketed within a few cents, where its phase is very nearly a straight line.
-const bisections = 14
+// A resonance is bracketed until the phase changes by only this many half waves, and so is very
+// nearly a straight line. That takes about 14 bisections, and more if wide holes shut the wave in
+// at the foot. Its phase then turns so steeply that a near miss looks strong at the window.
+const straight_span = 0.0005
+const most_bisections = 50
 
 // A hole, by how sharply it bends the wave. `leak` is for an open one and `pocket` for a covered.
 data Kink { position: F64, leak: F64 = 0.0, pocket: F64 = 0.0 }
@@ -90,12 +93,18 @@ pub fn AirColumn.resonance(self, order: Int) -> Wave {
   // Covered holes only flatten a plain tube a little, and each open one undoes under a half wave.
   plain_step = pi / (@end + window_correction)
   var low = plain_step * F64(order) / 2.0, high = plain_step * F64(order + @kinks.size + 1)
-  for _ in 0..bisections {
+  var below = @half_waves(low), above = @half_waves(high)
+  for _ in 0..most_bisections {
+    if above - below <= straight_span { break }
     middle = (low + high) / 2.0
-    if @half_waves(middle) < F64(order) { low = middle } else { high = middle }
+    found = @half_waves(middle)
+    if found < F64(order) {
+      (low, below) = (middle, found)
+    } else {
+      (high, above) = (middle, found)
+    }
   }
 
-  (below, above) = (@half_waves(low), @half_waves(high))
   @trace(low + (high - low) * (F64(order) - below) / (above - below))
 }
 

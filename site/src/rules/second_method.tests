@@ -54,7 +54,11 @@ fn resonances(built: Whistle, fingering: [Bool]) -> List<F64> {
     var flat = F64(cents - 1), sharp = F64(cents)
     for _ in 0..36 {
       middle = (flat + sharp) / 2.0
-      if is_positive(built, fingering, middle) == was_positive { flat = middle } else { sharp = middle }
+      if is_positive(built, fingering, middle) == was_positive {
+        flat = middle
+      } else {
+        sharp = middle
+      }
     }
 
     found.push(flat)
