@@ -1,13 +1,13 @@
 // A whistle maker's know-how: where a hole might go, and how to bring it into tune.
 import ./acoustics { pitch_of }
 import ./fingering
-import ./pitch { Pitch, cents_from, nearest_note }
+import ./pitch { Note, Pitch, cents_from, nearest_note }
 import ./whistle { Hole, Position, Radius, Whistle }
 
 // Roughly where a tin whistle has its holes, as percentages of its length.
 const usual_places: List<Int> = [83, 74, 67, 58, 50, 42, 91]
 
-// Tuning looks this far each way, which is more than a quarter tone on the longest tube.
+// Tuning looks this far each way at a time, which is usually more than a quarter tone.
 const tuning_reach = 150
 
 // The pitch that a hole is for, which sounds when it's the first one that's open.
@@ -34,13 +34,25 @@ pub fn next_place(whistle: Whistle, radius: Radius) -> Position? {
 // Slides a hole as little as it takes to sound its nearest note, or as near to that as it can get.
 pub fn tune(edit whistle: Whistle, index: Size) {
   note = nearest_note(pitch_at(whistle, index))
-  start = whistle.holes[index].position
-  offsets = List.filled_by(2 * tuning_reach + 1, i => i - tuning_reach)
-  best = offsets.min_by(offset => {
-    var tried = copy whistle
-    tried.move(index, start + offset)
-    (cents_from(note, pitch_at(tried, index)).abs(), offset.abs())
-  })
+  while miss(whistle, index, note) > 0 {
+    nearer = best_within_reach(whistle, index, note)
+    if miss(nearer, index, note) >= miss(whistle, index, note) { return }
+    whistle = nearer
+  }
+}
 
-  whistle.move(index, start + (best else 0))
+fn best_within_reach(whistle: Whistle, index: Size, note: Note) -> Whistle {
+  offsets = List.filled_by(2 * tuning_reach + 1, i => i - tuning_reach)
+  best = offsets.min_by(offset => (miss(slid(whistle, index, offset), index, note), offset.abs()))
+  slid(whistle, index, best else 0)
+}
+
+fn slid(whistle: Whistle, index: Size, offset: Int) -> Whistle {
+  var tried = copy whistle
+  tried.move(index, whistle.holes[index].position + offset)
+  tried
+}
+
+fn miss(whistle: Whistle, index: Size, note: Note) -> Int {
+  cents_from(note, pitch_at(whistle, index)).abs()
 }

@@ -27,3 +27,20 @@ test "tuning never takes a hole further from its note" (plan: Plan) {
   note = nearest_note(before)
   expect cents_from(note, pitch_at(built, 0)).abs() <= cents_from(note, before).abs()
 }
+
+test "one press of Tune reaches a note that's over 15 mm away" {
+  var built = drilled(3939, [(1894, 36)])
+  expect pitch_at(built, 0) == 7646
+  tune(edit built, 0)
+  expect pitch_at(built, 0) == 7600 and built.holes[0].position > 1894 + 150
+}
+
+test "tuning any hole a second time changes nothing" (plan: Plan, pick: u8) {
+  var built = plan.build()
+  if built.holes.is_empty() { return }
+  index = Int(pick) % built.holes.size
+  tune(edit built, index)
+  tuned = built
+  tune(edit built, index)
+  expect built == tuned
+}
