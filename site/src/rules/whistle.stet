@@ -49,6 +49,31 @@ pub proof fn holes_never_overlap(whistle: Whistle, spot: Int) {
   }
 }
 
+// README.md's figures, written out so that a slip in a constant or a helper above can't hide.
+pub proof fn holes_keep_their_distance(whistle: Whistle) {
+  claim whistle.holes.size <= 7
+  claim every hole in whistle.holes {
+    hole.position - hole.radius >= 600 and hole.position + hole.radius + 20 <= whistle.length
+  }
+
+  claim every i, a in whistle.holes {
+    every j, b in whistle.holes {
+      i == j or (a.position - b.position).abs() >= a.radius + b.radius + 20
+    }
+  }
+}
+
+// Whether the hole at `index` could have this position and radius, without passing another hole.
+spec fn Whistle.would_fit(self, index: Int, position: Int, radius: Int) -> Bool {
+  15 <= radius <= 55
+    and 600 <= position - radius
+    and position + radius + 20 <= @length
+    and every i, other in @holes {
+      (i >= index or other.position + other.radius + 20 <= position - radius)
+        and (i <= index or position + radius + 20 <= other.position - other.radius)
+    }
+}
+
 pub fn Whistle.plain(length: Length) -> Whistle {
   claim result.length == length and result.holes.is_empty()
 
@@ -58,10 +83,11 @@ pub fn Whistle.plain(length: Length) -> Whistle {
 // Returns the new hole's index.
 pub fn Whistle.drill(edit self, hole: Hole) -> Size {
   spec is_clear = every other in old @holes {
-    (other.position - hole.position).abs() >= other.radius + hole.radius + min_gap
+    (other.position - hole.position).abs() >= other.radius + hole.radius + 20
   }
 
-  claim succeeds == (old @holes.size < max_holes and is_on_tube(hole, @length) and is_clear)
+  spec is_on_brass = 600 + hole.radius <= hole.position <= old @length - 20 - hole.radius
+  claim succeeds == (old @holes.size < 7 and is_on_brass and is_clear)
   claim if fails { identical(self, old self) }
   claim if succeeds {
     result <= old @holes.size and @holes == (old @holes)[..result] + [hole] + (old @holes)[result..]
@@ -98,6 +124,14 @@ pub fn Whistle.move(edit self, index: Size, position: Int) {
   require index < @holes.size
   claim @has_changed_only(index, old self) and @holes[index].radius == (old @holes)[index].radius
 
+  // It ends up where it fits, and no such place is nearer to the one that was asked for.
+  claim (old self).would_fit(index, @holes[index].position, @holes[index].radius)
+  claim every place: Int {
+    if (old self).would_fit(index, place, @holes[index].radius) {
+      (@holes[index].position - position).abs() <= (place - position).abs()
+    }
+  }
+
   (start, end) = @room_for(index)
   radius = @holes[index].radius
   @holes[index].position = position.clamp(start + radius, end - radius)
@@ -108,6 +142,14 @@ pub fn Whistle.resize(edit self, index: Size, radius: Int) {
   require index < @holes.size
   claim @has_changed_only(index, old self)
   claim @holes[index].position == (old @holes)[index].position
+
+  // It ends up with a radius that fits, and no such radius is nearer to the one that was asked for.
+  claim (old self).would_fit(index, @holes[index].position, @holes[index].radius)
+  claim every other: Int {
+    if (old self).would_fit(index, @holes[index].position, other) {
+      (@holes[index].radius - radius).abs() <= (other - radius).abs()
+    }
+  }
 
   (start, end) = @room_for(index)
   position = @holes[index].position
@@ -124,6 +166,13 @@ spec fn Whistle.has_changed_only(self, index: Int, before: Whistle) -> Bool {
 // Changes the tube's length, but never cuts into a hole.
 pub fn Whistle.cut(edit self, length: Int) {
   claim @holes == old @holes
+
+  // No length that would hold the holes is nearer to the one that was asked for.
+  claim every other in 2000..=4000 {
+    if every hole in @holes { hole.position + hole.radius + 20 <= other } {
+      (@length - length).abs() <= (other - length).abs()
+    }
+  }
 
   needed = if @holes.last() is some(last) { last.far_edge() + min_gap } else { 0 }
   @length = length.clamp(max(min_length, needed), max_length)
