@@ -27,13 +27,24 @@ pub data Tone { pitch: Pitch, register: Register, breath: Breath }
 pub fn zone_of(breath: Breath) -> Zone {
   claim result.floor < breath <= result.ceiling
 
+  // The claims about a normal breath and a hard one would say nothing if there were none.
+  claim if breath == normal { result == :normal }
+  claim if breath == hard { result == :hard }
+
   Zone.all.first_where(zone => breath <= zone.ceiling) else :hard
 }
 
 // This is the only place where the pitch that's heard is worked out.
 pub fn blow(whistle: Whistle, fingering: [Bool], breath: Breath) -> Tone {
+  claim terminates
   claim if zone_of(breath) == :normal { result.pitch == pitch_of(whistle, fingering, :lower) }
   claim if zone_of(breath) == :hard { result.pitch == pitch_of(whistle, fingering, :upper) }
+  claim result.breath == breath and (result.register == :upper) == (zone_of(breath) == :hard)
+
+  // A soft breath is flat and a strong one is sharp, but never by as much as a quarter tone.
+  spec bent = result.pitch - pitch_of(whistle, fingering, :lower)
+  claim if zone_of(breath) == :soft { -50 < bent < 0 }
+  claim if zone_of(breath) == :strong { 0 < bent < 50 }
 
   register: Register = if zone_of(breath) == :hard { :upper } else { :lower }
   Tone { pitch: pitch_of(whistle, fingering, register) + bend(breath), register, breath }

@@ -22,6 +22,7 @@ pub fn Trial.pitch_in(self, register: Register) -> Pitch {
 }
 
 pub fn try_every_fingering(whistle: Whistle) -> List<Trial> {
+  claim terminates
   claim result.map(trial => trial.fingering) == fingering.all(whistle.holes.size)
   claim every trial in result { trial.pitch == pitch_of(whistle, trial.fingering, :lower) }
   claim every trial in result {
@@ -43,6 +44,14 @@ pub fn closest(trials: [Trial], note: Note, register: Register, tolerance: Toler
       and every trial in trials { miss(best, note, register) <= miss(trial, note, register) }
   }
 
+  claim if result is some(best) {
+    every trial in trials {
+      if miss(trial, note, register) == miss(best, note, register) {
+        oddness(best.fingering) <= oddness(trial.fingering)
+      }
+    }
+  }
+
   best = try trials.min_by(trial => (miss(trial, note, register), oddness(trial.fingering)))
   if miss(best, note, register) > tolerance { return none }
   best
@@ -54,6 +63,7 @@ fn miss(trial: Trial, note: Note, register: Register) -> Int {
 
 // Has an entry for each note that the trials reach, and for at least an octave from the lowest.
 pub fn entries(trials: [Trial], tolerance: Tolerance) -> List<Entry> {
+  claim terminates
   claim every entry in result {
     entry.trial == closest(trials, entry.note, :lower, tolerance)
   }
@@ -62,6 +72,13 @@ pub fn entries(trials: [Trial], tolerance: Tolerance) -> List<Entry> {
   claim every trial in trials {
     not result.is_empty()
       and result[0].note <= nearest_note(trial.pitch) < result[0].note + result.size
+  }
+
+  // It runs from the lowest trial's note, and goes past the octave only as far as the highest's.
+  claim if trials.is_empty() { result.is_empty() } else { result.size >= 13 }
+  claim result.is_empty() or any trial in trials { nearest_note(trial.pitch) == result[0].note }
+  claim result.size <= 13 or any trial in trials {
+    nearest_note(trial.pitch) == result[0].note + result.size - 1
   }
 
   notes = trials.map(trial => nearest_note(trial.pitch))
@@ -93,6 +110,56 @@ pub proof fn chart_tells_the_truth(
         and (shown.pitch - 100 * entry.note).abs() <= tolerance
         and (shown.pitch - 100 * entry.note).abs() <= (heard - 100 * entry.note).abs()
       none => (heard - 100 * entry.note).abs() > tolerance
+    }
+  }
+}
+
+// A fingering that's just as near to a note as the charted one is no plainer.
+pub proof fn ties_go_to_the_plainest(whistle: Whistle, tolerance: Tolerance, other: Fingering) {
+  require other.size == whistle.holes.size
+
+  spec heard = pitch_of(whistle, other, :lower)
+
+  claim every entry in entries(try_every_fingering(whistle), tolerance) {
+    if entry.trial is some(shown)
+        and (shown.pitch - 100 * entry.note).abs() == (heard - 100 * entry.note).abs() {
+      oddness(shown.fingering) <= oddness(other)
+    }
+  }
+}
+
+// The chart spans an octave, and goes as low and as high as any fingering does.
+pub proof fn chart_leaves_nothing_out(whistle: Whistle, tolerance: Tolerance, other: Fingering) {
+  require other.size == whistle.holes.size
+
+  claim if try_every_fingering(whistle) returns trials {
+    any trial in trials {
+      trial.fingering == other and trial.pitch == pitch_of(whistle, other, :lower)
+    }
+  }
+
+  claim entries(try_every_fingering(whistle), tolerance).size >= 13
+  claim if try_every_fingering(whistle) returns trials
+      and entries(trials, tolerance) returns cards {
+    cards[0].note <= nearest_note(pitch_of(whistle, other, :lower)) < cards[0].note + cards.size
+  }
+}
+
+// A card is named after its pitch. So this is what keeps a name from being wrong, or shown twice.
+pub proof fn each_card_is_its_own_note(whistle: Whistle, tolerance: Tolerance) {
+  spec cards = entries(try_every_fingering(whistle), tolerance)
+
+  claim every entry in cards {
+    if entry.trial is some(shown) { nearest_note(shown.pitch) == entry.note }
+  }
+
+  claim every i, a in cards {
+    every j, b in cards {
+      if a.trial is some(first)
+          and b.trial is some(second)
+          and first.fingering == second.fingering {
+        i == j
+      }
     }
   }
 }

@@ -35,8 +35,20 @@ pub fn plain(covered_count: Size, hole_count: Size) -> Fingering {
 // How many holes are covered beyond an open one. A fingering that has any is an odd one, which
 // players call a cross fingering.
 pub fn oddness(fingering: [Bool]) -> Size {
+  claim result
+    == range_list(0, fingering.size).count(hole => fingering[hole] and fingering[..hole].has(false))
+
   first_open = fingering.find(false) else return 0
+  proof counts_past_the_first_open(fingering, first_open, fingering.size)
   fingering[first_open..].count(is_covered => is_covered)
+}
+
+proof fn counts_past_the_first_open(fingering: [Bool], first_open: Size, end: Size) {
+  require fingering.find(false) == first_open and first_open <= end <= fingering.size
+  claim fingering[first_open..end].count(is_covered => is_covered)
+    == range_list(0, end).count(hole => fingering[hole] and fingering[..hole].has(false))
+
+  if end > first_open { counts_past_the_first_open(fingering, first_open, end - 1) }
 }
 
 pub fn spelled(fingering: [Bool]) -> Text {
