@@ -33,8 +33,19 @@ pub fn next_place(whistle: Whistle, radius: Radius) -> Position? {
 
 // Slides a hole as little as it takes to sound its nearest note, or as near to that as it can get.
 pub fn tune(edit whistle: Whistle, index: Size) {
+  require index < whistle.holes.size
+  claim terminates
+  claim whistle.has_changed_only(index, old whistle)
+  claim whistle.holes[index].radius == (old whistle).holes[index].radius
+
+  // It never leaves the hole further from the note that it was nearest to.
+  spec aim = 100 * nearest_note(pitch_at(old whistle, index))
+  claim (pitch_at(whistle, index) - aim).abs() <= (pitch_at(old whistle, index) - aim).abs()
+
   note = nearest_note(pitch_at(whistle, index))
   while miss(whistle, index, note) > 0 {
+    decreases miss(whistle, index, note)
+
     nearer = best_within_reach(whistle, index, note)
     if miss(nearer, index, note) >= miss(whistle, index, note) { return }
     whistle = nearer

@@ -32,6 +32,9 @@ data Written { semitones: Int, beats: Int }
 
 // A note on the chart keeps its charted fingering, and any other may be had by blowing hard.
 pub fn Compass.new(trials: [Trial], tolerance: Tolerance) -> Compass {
+  // Each grip is a fingering that was tried, with a breath at which it's close enough to its note.
+  claim every note, grip in result.grips { sounds(trials, grip, note, tolerance) }
+
   lowest = trials.map(trial => nearest_note(trial.pitch)).min() else 0
   var grips = Map<Note, Grip>()
   for note in lowest..lowest + 3 * 12 {
@@ -43,6 +46,14 @@ pub fn Compass.new(trials: [Trial], tolerance: Tolerance) -> Compass {
   }
 
   Compass { lowest, grips }
+}
+
+spec fn sounds(trials: [Trial], grip: Grip, note: Note, tolerance: Tolerance) -> Bool {
+  any trial in trials {
+    trial.fingering == grip.fingering
+      and (grip.breath == breath.normal and (trial.pitch - 100 * note).abs() <= tolerance
+        or grip.breath == breath.hard and (trial.overblown - 100 * note).abs() <= tolerance)
+  }
 }
 
 // Tries the tune in every key that starts in the whistle's first two octaves, and takes the lowest

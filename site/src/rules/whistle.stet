@@ -157,7 +157,7 @@ pub fn Whistle.resize(edit self, index: Size, radius: Int) {
   @holes[index].radius = radius.clamp(min_radius, widest)
 }
 
-spec fn Whistle.has_changed_only(self, index: Int, before: Whistle) -> Bool {
+pub spec fn Whistle.has_changed_only(self, index: Int, before: Whistle) -> Bool {
   @length == before.length
     and @holes.size == before.holes.size
     and every i, hole in @holes { i == index or hole == before.holes[i] }
