@@ -94,6 +94,16 @@ test "a steady breath stays where the pointer left it, until Escape" {
   expect heard(tab) == silence
 }
 
+test "the page starts unmuted, and the tuner goes on working while it's muted" {
+  tab = open_tab("/")
+  tab.click("Keep blowing")
+  for is_muted in [false, true, false] {
+    expect tab.attribute("Mute", "aria-pressed") == "{is_muted}"
+    expect heard(tab) == "D5 ±0¢ 587.3 Hz"
+    tab.click("Mute")
+  }
+}
+
 test "leaving the window lets go of the keys and the breath" {
   tab = open_with_two_holes()
   tab.click("Keep blowing")

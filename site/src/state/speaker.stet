@@ -10,6 +10,10 @@ pub var is_muted = false
 
 live audible = if @is_muted { none } else { player.tone }
 
+// Only test/sound.py hears the speaker, but every page test checks what's meant for it.
+tested claim @audible == player.tone or (@is_muted and @audible is none)
+tested claim if @is_muted { @audible is none }
+
 pub fn toggle_mute() { @is_muted = not @is_muted }
 
 // A browser allows sound only after a click or a key press, and may suspend it again later.
