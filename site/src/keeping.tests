@@ -56,3 +56,20 @@ test "a browser that can't save says so once" {
 
   expect tab.count(css(".toast"), showing: "won't save") == 1 and hole_notes(tab).size == 2
 }
+
+test "of two tabs, the one that was changed last is saved, and neither disturbs the other" {
+  first = open_tab("/")
+  second = open_tab("/")
+  drill_at(first, 218.0)
+  drill_at(second, 186.0)
+  expect hole_notes(first) == ["E5"] and hole_notes(second) == ["F♯5"]
+  expect first.stored(:local, "whistle") == "2655_1860-32"
+
+  // Playing and picking a hole aren't changes.
+  first.press("space")
+  first.click(css(".hole"))
+  expect first.stored(:local, "whistle") == "2655_1860-32"
+  first.press_in(css(".hole"), "up")
+  second.reload()
+  expect second.stored(:local, "whistle") == "2655_2180-33" and hole_notes(second) == ["E5"]
+}

@@ -163,3 +163,13 @@ test "the hand on the keys takes over from fingers that were clicked down" {
   tab.key_down("s")
   expect fingers_down(tab) == "xo"
 }
+
+test "each of the seven keys covers its own hole, and no other" {
+  tab = open_tab("/?whistle=3008_1199-29_1498-39_1725-26_1957-19_2175-16_2496-31_2738-40")
+  expect tab.texts(css(".cap")) == ["S", "D", "F", "J", "K", "L", ";"]
+  for hole, key in ["s", "d", "f", "j", "k", "l", ";"] {
+    tab.key_down(key)
+    expect fingers_down(tab) == "o".repeat(hole) + "x" + "o".repeat(6 - hole)
+    tab.key_up(key)
+  }
+}

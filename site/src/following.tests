@@ -1,0 +1,138 @@
+// Whatever is done to the whistle, the chart on the screen is the one for the holes on the screen.
+import random
+import test_tabs { BrowserTab, css, open_tab }
+import ./rules/acoustics { pitch_of }
+import ./rules/fingering { Fingering, oddness }
+import ./rules/pitch
+import ./rules/samples { drilled, from_bits }
+import ./rules/whistle { Length, Whistle }
+import ./steps { holes }
+
+with test_tabs
+
+type Pick = Int where 0 <= it < 7
+type Position = Int where 600 <= it <= 4000
+type Radius = Int where 15 <= it <= 55
+
+table Closeness | cents: Int {
+  tight         | 10
+  usual         | 25
+  loose         | 40
+}
+
+type Change =
+  | drill
+  | move(Pick, Position)
+  | widen(Pick, Radius)
+  | tune(Pick)
+  | plug(Pick)
+  | cut(Length)
+  | allow(Closeness)
+  | undo
+  | redo
+
+const start = "/?whistle=2651_1814-30_1929-36_2201-34"
+
+fn make(tab: BrowserTab, change: Change) {
+  match change {
+    :drill => if tab.is_enabled("Drill a hole") { tab.click("Drill a hole") }
+    :move(pick, position) => if select(tab, pick) {
+      tab.type("Position", "{min(position, shown_whistle(tab).length)}")
+    }
+    :widen(pick, radius) => if select(tab, pick) { tab.type("Width", "{2 * radius}") }
+    :tune(pick) => if select(tab, pick) { tab.click("Tune") }
+    :plug(pick) => if select(tab, pick) { tab.click("Plug") }
+    :cut(length) => tab.type("Tube", "{length}")
+    :allow(closeness) => tab.click("±{closeness.cents}¢")
+    :undo => tab.press("ctrl+z")
+    :redo => tab.press("ctrl+shift+z")
+  }
+}
+
+fn select(tab: BrowserTab, pick: Pick) -> Bool {
+  count = holes(tab).size
+  if count == 0 { return false }
+  tab.press_in("Hole {pick % count + 1}", "enter")
+  true
+}
+
+// Drilling the holes afresh also fails the test if any of them overlap.
+fn shown_whistle(tab: BrowserTab) -> Whistle {
+  measured = holes(tab).map(hole => {
+    words = hole.words().list()
+    (tenths(words[4]), tenths(words[0]) / 2)
+  })
+
+  drilled(tab.value("Tube").to_int() else panic("it's a number"), measured)
+}
+
+fn tenths(millimeters: Str) -> Int {
+  millimeters.replace(".", "").to_int() else panic("it's a number")
+}
+
+data Tried { fingers: Fingering, cents: Int }
+
+// Every card's text, blank ones too, worked out without chart.stet.
+fn expected_cards(built: Whistle, tolerance: Int) -> List<Text> {
+  tried = List.filled_by(1 << built.holes.size, bits => {
+    fingers = from_bits(u8(bits), built)
+    Tried { fingers, cents: pitch_of(built, fingers, :lower) }
+  })
+
+  notes = tried.map(it => (it.cents + 50) / 100).sorted()
+  count = max(notes[notes.size - 1] - notes[0], 12) + 1
+  List.filled_by(count, i => expected_card(tried, notes[0] + i, tolerance))
+}
+
+fn expected_card(tried: [Tried], note: Int, tolerance: Int) -> Text {
+  name = pitch.note_name(note)
+  near = tried.filter(it => (it.cents - 100 * note).abs() <= tolerance)
+  ranked = near.sorted_by(it => {
+    open_holes = it.fingers.map(is_covered => not is_covered)
+    ((it.cents - 100 * note).abs(), oddness(it.fingers), open_holes)
+  })
+
+  best = ranked.first() else return "{name} has no fingering"
+  tag = if oddness(best.fingers) > 0 { " odd" } else { "" }
+  "{name}{tag} {pitch.tuning(best.cents)} {pitch.in_hertz(best.cents)}"
+}
+
+fn follow(changes: [Change]) {
+  tab = open_tab(start)
+  var tolerance = 25
+  for change in changes {
+    make(tab, change)
+    if change is :allow(closeness) { tolerance = closeness.cents }
+    expect tab.texts(css(".note-card")) == expected_cards(shown_whistle(tab), tolerance)
+  }
+}
+
+test "the chart follows each kind of change" {
+  set_time_limit(120s)
+  follow([
+    :widen(0, 50), :move(0, 1500), :drill, :allow(:loose), :tune(1), :cut(3300), :plug(2), :undo,
+    :undo, :redo, :allow(:tight),
+  ])
+}
+
+fn random_change(edit rng: random.Rng) -> Change {
+  pick = rng.below(7)
+  match rng.below(10) {
+    0 | 1 => :drill
+    2 => :move(pick, 600 + rng.below(3401))
+    3 => :widen(pick, 15 + rng.below(41))
+    4 => :tune(pick)
+    5 => :plug(pick)
+    6 => :cut(2000 + rng.below(2001))
+    7 => :allow(Closeness.all[rng.below(3)])
+    8 => :undo
+    else => :redo
+  }
+}
+
+// Opening a tab is slow, so this takes a few long runs and not hundreds of short ones.
+test "the chart follows a long run of random changes" {
+  set_time_limit(3m)
+  var rng = random.new(each(1, 2, 3))
+  follow(List.filled_by(40, _ => random_change(edit rng)))
+}
