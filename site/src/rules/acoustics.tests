@@ -58,6 +58,13 @@ test "nor does it on any other row of wide holes" (seed: u32) {
   expect sounds_the_named_resonances(built, fingers("ooooooo"))
 }
 
+// No whistle needed a higher one, in a search of four million.
+test "two wide holes by the mouthpiece of a long tube sound its fourth resonance" {
+  built = drilled(3958, [(656, 55), (806, 55)])
+  expect lowest_driven(AirColumn(built, [false, false])).0 == 4
+  expect sounds_the_named_resonances(built, [false, false])
+}
+
 test "a hard breath takes the resonance above the octave, where that's the nearer one" {
   expect pitch.describe(pitch_of(tin_whistle(), fingers("xoxxoo"), :upper)) == "C7 +38¢"
 }
