@@ -1,5 +1,5 @@
 import test_tabs { css, open_blank_tab, open_tab }
-import ./steps { drill_at, hole_notes }
+import ./steps { drill_at, hole_notes, whistles_on_offer }
 
 with test_tabs
 
@@ -72,4 +72,19 @@ test "of two tabs, the one that was changed last is saved, and neither disturbs 
   first.press_in(css(".hole"), "up")
   second.reload()
   expect second.stored(:local, "whistle") == "2655_2180-33" and hole_notes(second) == ["E5"]
+}
+
+test "your whistle isn't lost when you try a pattern, or tinker with a friend's" {
+  tab = open_tab("/")
+  drill_at(tab, 218.0)
+  if each(true, false) {
+    tab.click("Start from")
+    tab.click("A tin whistle in D")
+  } else {
+    tab.visit("/?whistle=3000_2000-30")
+    tab.press_in("Hole 1", "left")
+  }
+
+  tab.close()
+  expect whistles_on_offer().has("2655_2180-32")
 }

@@ -1,5 +1,6 @@
 // Steps and questions that the page tests share.
-import test_tabs { BrowserTab, css }
+import test_tabs { BrowserTab, css, open_tab, role }
+import ./rules/blueprint { Pattern }
 
 pub const bench = css("#bench")
 
@@ -42,4 +43,38 @@ pub fn fingers_down(tab: BrowserTab) -> Text {
       if tab.attribute("Cover hole {i + 1}", "aria-pressed") == "true" { "x" } else { "o" }
     })
     .join("")
+}
+
+// The whistle that's on the bench, as the link that the page gives for it spells it.
+pub fn on_bench(tab: BrowserTab) -> Text {
+  tab.click("Copy link")
+  (tab.copied() else "").cut('=').1 else panic("a link has a whistle")
+}
+
+// The whistles that someone who comes back can have: the one on the bench, and then any that
+// Start from has below its patterns. It leaves the browser's storage as it was.
+pub fn whistles_on_offer(browser: Str = "tab") -> List<Text> {
+  tab = open_tab("/", browser: browser)
+  stored = tab.stored_keys(:local).map(key => (key, tab.stored(:local, key)))
+  var found: List<Text> = [on_bench(tab)]
+  tab.click("Start from")
+  items = tab.count(role(:menuitem))
+  tab.press("escape")
+  for item in Pattern.all.size..items {
+    start_from(tab, item)
+    found.push(on_bench(tab))
+    for (key, value) in stored { tab.store(:local, key, value) }
+
+    tab.reload()
+  }
+
+  tab.close()
+  found
+}
+
+pub fn start_from(tab: BrowserTab, item: Int) {
+  tab.press_in("Start from", "enter")
+  for _ in 0..item { tab.press("down") }
+
+  tab.press("enter")
 }
