@@ -4,9 +4,9 @@ import test_tabs { BrowserTab, css, open_tab }
 import ./rules/acoustics { pitch_of }
 import ./rules/fingering { Fingering, oddness }
 import ./rules/pitch
-import ./rules/samples { drilled, from_bits }
+import ./rules/samples { from_bits }
 import ./rules/whistle { Length, Whistle }
-import ./steps { holes }
+import ./steps { holes, shown_whistle }
 
 with test_tabs
 
@@ -54,20 +54,6 @@ fn select(tab: BrowserTab, pick: Pick) -> Bool {
   if count == 0 { return false }
   tab.press_in("Hole {pick % count + 1}", "enter")
   true
-}
-
-// Drilling the holes afresh also fails the test if any of them overlap.
-fn shown_whistle(tab: BrowserTab) -> Whistle {
-  measured = holes(tab).map(hole => {
-    words = hole.words().list()
-    (tenths(words[4]), tenths(words[0]) / 2)
-  })
-
-  drilled(tab.value("Tube").to_int() else panic("it's a number"), measured)
-}
-
-fn tenths(millimeters: Str) -> Int {
-  millimeters.replace(".", "").to_int() else panic("it's a number")
 }
 
 data Tried { fingers: Fingering, cents: Int }

@@ -1,6 +1,8 @@
 // Steps and questions that the page tests share.
 import test_tabs { BrowserTab, css, open_tab, role }
 import ./rules/blueprint { Pattern }
+import ./rules/samples { drilled }
+import ./rules/whistle { Whistle }
 
 pub const bench = css("#bench")
 
@@ -45,11 +47,21 @@ pub fn fingers_down(tab: BrowserTab) -> Text {
     .join("")
 }
 
-// The whistle that's on the bench, as the link that the page gives for it spells it.
-pub fn on_bench(tab: BrowserTab) -> Text {
-  tab.click("Copy link")
-  (tab.copied() else "").cut('=').1 else panic("a link has a whistle")
+// Drilling the holes afresh also fails the test if any of them overlap.
+pub fn shown_whistle(tab: BrowserTab) -> Whistle {
+  measured = holes(tab).map(hole => {
+    words = hole.words().list()
+    (tenths(words[4]), tenths(words[0]) / 2)
+  })
+
+  drilled(tab.value("Tube").to_int() else panic("it's a number"), measured)
 }
+
+fn tenths(millimeters: Str) -> Int {
+  millimeters.replace(".", "").to_int() else panic("it's a number")
+}
+
+pub fn on_bench(tab: BrowserTab) -> Text { blueprint.write(shown_whistle(tab)) }
 
 // The whistles that someone who comes back can have: the one on the bench, and then any that
 // Start from has below its patterns. It leaves the browser's storage as it was.
