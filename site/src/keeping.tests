@@ -1,4 +1,4 @@
-import test_tabs { css, open_blank_tab, open_tab }
+import test_tabs { css, open_blank_tab, open_tab, role }
 import ./steps { drill_at, hole_notes, whistles_on_offer }
 
 with test_tabs
@@ -87,4 +87,32 @@ test "your whistle isn't lost when you try a pattern, or tinker with a friend's"
 
   tab.close()
   expect whistles_on_offer().has("2655_2180-32")
+}
+
+test "Start from lists your other whistles once each, newest first, and no earlier versions" {
+  tab = open_blank_tab()
+  tab.store(:local, "whistle", "2655_1860-32")
+  tab.visit("/")
+  other_tab = open_tab("/?whistle=3000")
+  for _ in 0..2 { other_tab.click("Drill a hole") }
+
+  tab.click("Start from")
+  expect tab.texts(role(:menuitem))[6..] == ["Yours, 300.0 mm: C5 D5 E5"]
+  tab.click("A plain tube")
+  tab.click("Start from")
+  expect tab.texts(role(:menuitem))[6..] == ["Yours, 300.0 mm: C5 D5 E5", "Yours, 265.5 mm: D5 F♯5"]
+  tab.click("Yours, 300.0 mm: C5 D5 E5")
+  expect hole_notes(tab) == ["E5", "D5"]
+}
+
+test "the oldest of a hundred whistles can be picked on a phone" {
+  tab = open_blank_tab()
+  tab.store(:local, "whistles", List.filled_by(100, i => "{2000 + 10 * i}").join(" "))
+  tab.resize(340, 600)
+  tab.visit("/")
+  tab.click("Start from")
+  menu = tab.bounding_box(role(:menu))
+  expect menu.y + menu.height <= 600.0 and menu.x + menu.width <= 340.0
+  tab.click("Yours, 299.0 mm: C5")
+  expect tab.value("Tube") == "2990"
 }

@@ -19,8 +19,11 @@ pub var tolerance: Tolerance = 25
 // The selected hole as it was when the pointer took hold of it, for as long as that drag lasts.
 pub var grabbed: Hole? = none
 
-var settled = @current
-var history = undo.History<Whistle>.new()
+// The versions of one whistle share a number, and a whistle that takes its place has the next.
+data Version { whistle: Whistle, number: Int }
+
+var settled = Version { whistle: @current, number: 0 }
+var history = undo.History<Version>.new()
 
 pub live trials = chart.try_every_fingering(@current)
 pub live entries = chart.entries(@trials, @tolerance)
@@ -78,11 +81,18 @@ pub fn plug_selected() {
 
 pub fn cut(length: Int) { @current.cut(length) }
 
-pub fn start_from(pattern: Pattern) {
+pub fn start_from(other: Whistle) {
+  swap_for(other)
+  shelf.save(other, replaces: none)
+}
+
+fn swap_for(other: Whistle) {
   settle()
   @selected = none
-  @current = pattern.build()
-  settle()
+  if other == @current { return }
+  @history.record(@settled)
+  @settled = Version { whistle: other, number: @settled.number + 1 }
+  @current = other
 }
 
 pub fn set_tolerance(cents: Tolerance) { @tolerance = cents }
@@ -90,39 +100,38 @@ pub fn set_tolerance(cents: Tolerance) { @tolerance = cents }
 // Ends any drag, and keeps what it did.
 pub fn settle() {
   @grabbed = none
-  if @current == @settled { return }
+  if @current == @settled.whistle { return }
   @history.record(@settled)
-  @settled = @current
-  shelf.save(@settled)
+  shelf.save(@current, replaces: @settled.whistle)
+  @settled.whistle = @current
 }
 
 // Ends any drag, and takes back what it did.
 pub fn abandon() {
   @grabbed = none
-  @current = @settled
+  @current = @settled.whistle
 }
 
 pub fn step_back() {
   settle()
-  if @history.undo(edit @settled) { show_settled() }
+  before = @settled
+  if @history.undo(edit @settled) { show_settled(before) }
 }
 
 pub fn step_forward() {
   settle()
-  if @history.redo(edit @settled) { show_settled() }
+  before = @settled
+  if @history.redo(edit @settled) { show_settled(before) }
 }
 
-fn show_settled() {
-  if @settled.holes.size != @current.holes.size { @selected = none }
-  @current = @settled
-  shelf.save(@settled)
+fn show_settled(before: Version) {
+  if @settled.whistle.holes.size != @current.holes.size { @selected = none }
+  @current = @settled.whistle
+  shelf.save(
+    @current,
+    replaces: if before.number == @settled.number { copy before.whistle } else { none },
+  )
 }
 
 // Looking at a friend's whistle doesn't replace the saved one, and Undo goes back to that.
-task open_link {
-  linked = shelf.linked() else return
-  if linked == @settled { return }
-  @history.record(@settled)
-  @settled = linked
-  @current = linked
-}
+task open_link { swap_for(shelf.linked() else return) }

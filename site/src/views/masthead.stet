@@ -2,9 +2,13 @@
 import icons { Icon }
 import widgets/menus
 import ../rules/blueprint { Pattern }
+import ../rules/maker
+import ../rules/pitch
+import ../rules/whistle { Whistle }
 import ../state/shelf
 import ../state/speaker
 import ../state/workshop
+import ./drawing { in_millimeters }
 
 pub view Masthead() {
   <header class="masthead">
@@ -16,8 +20,11 @@ pub view Masthead() {
       <menus.Menu class="small">
         view label() { "Start from" <Icon name={icons.chevron_down}/> }
         for pattern in Pattern.all {
-          <menus.MenuItem on.click={workshop.start_from(pattern)}>{pattern.title}</menus.MenuItem>
+          <menus.MenuItem on.click={workshop.start_from(pattern.build())}>
+            {pattern.title}
+          </menus.MenuItem>
         }
+        <SavedWhistles/>
       </menus.Menu>
       <button class="small" on.click={shelf.copy_link(workshop.current)}>
         <Icon name={icons.link}/>"Copy link"
@@ -51,4 +58,21 @@ pub view Masthead() {
       </button>
     </div>
   </header>
+}
+
+// This appears each time that the menu opens, so it has what other tabs have saved.
+view SavedWhistles() {
+  var saved = shelf.all_saved()
+  live others = @saved.filter(whistle => whistle != workshop.current)
+
+  if not @others.is_empty() { <hr/> }
+  for i, whistle in @others key i {
+    <menus.MenuItem on.click={workshop.start_from(whistle)}>{describe(whistle)}</menus.MenuItem>
+  }
+}
+
+// Gives the notes that sound as the fingers are lifted in turn, as in "Yours, 265.5 mm: D5 E5".
+fn describe(whistle: Whistle) -> Text {
+  notes = List.filled_by(whistle.holes.size + 1, i => pitch.name(maker.pitch_at(whistle, i)))
+  "Yours, {in_millimeters(whistle.length)}: {notes.reversed().join(" ")}"
 }
