@@ -116,3 +116,14 @@ test "the oldest of a hundred whistles can be picked on a phone" {
   tab.click("Yours, 299.0 mm: C5")
   expect tab.value("Tube") == "2990"
 }
+
+test "a slider's change is saved even if the touch is interrupted" {
+  tab = open_tab("/")
+  box = tab.bounding_box("Tube")
+  tab.finger_down("Tube", box.width * 0.35, box.height / 2.0)
+  tab.finger_move("Tube", box.width * 0.8, box.height / 2.0)
+  tab.cancel_touch()
+  shown = tab.value("Tube")
+  tab.reload()
+  expect tab.value("Tube") == shown
+}
