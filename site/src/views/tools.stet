@@ -62,6 +62,7 @@ view HoleTools(index: Size, hole: Hole) {
   </div>
 }
 
+// A touch that's interrupted ends with no `change`.
 view Slider(label: Str, tenths: Int, low: Int, high: Int, step: Int, on.slide: Int) {
   <label>
     <span class="caption">{label} " " <b>{in_millimeters(tenths)}</b></span>
@@ -75,6 +76,7 @@ view Slider(label: Str, tenths: Int, low: Int, high: Int, step: Int, on.slide: I
       value={tenths}
       on.input={on.slide(value)}
       on.change={workshop.settle()}
+      on.pointercancel={workshop.settle()}
     />
   </label>
 }
