@@ -1,0 +1,25 @@
+// What someone can do who has only a keyboard, and so has to Tab past other things to get anywhere.
+import test_tabs { BrowserTab, css, open_tab }
+import ./steps { hole_notes }
+
+with test_tabs
+
+const tin_whistle = "/?whistle=2646_1133-28_1334-31_1547-32_1799-27_1940-40_2196-34"
+
+fn tab_to(tab: BrowserTab, target: Str, keys: Str = "tab") {
+  for _ in 0..60 {
+    if tab.is_focused(target) { return }
+    tab.press(keys)
+  }
+
+  panic("the keyboard can reach every control")
+}
+
+test "Plug fills the hole that was picked, after Shift+Tab has gone past the others" {
+  tab = open_tab(tin_whistle)
+  tab_to(tab, "Hole 3")
+  tab.press("enter")
+  tab_to(tab, "Plug", keys: "shift+tab")
+  tab.press("enter")
+  expect hole_notes(tab) == ["C♯6", "B5", "G5", "F♯5", "E5"]
+}
