@@ -1,5 +1,5 @@
 // What someone can do who has only a keyboard, and so has to Tab past other things to get anywhere.
-import test_tabs { BrowserTab, css, open_tab }
+import test_tabs { BrowserTab, css, open_tab, wait }
 import ./steps { hole_notes }
 
 with test_tabs
@@ -22,4 +22,16 @@ test "Plug fills the hole that was picked, after Shift+Tab has gone past the oth
   tab_to(tab, "Plug", keys: "shift+tab")
   tab.press("enter")
   expect hole_notes(tab) == ["C♯6", "B5", "G5", "F♯5", "E5"]
+}
+
+test "moving the focus through the page, either way, changes nothing on it" {
+  set_time_limit(3m)
+  tab = open_tab(tin_whistle)
+  tab.press_in("Hole {each(1, 4, 6)}", "enter")
+  wait(1s)
+  tab.click("Keep blowing")
+  before = tab.texts(css(".stage"))
+  for (keys, end) in [("shift+tab", "Start from"), ("tab", "Show the list")] {
+    always(() => tab.texts(css(".stage")) == before, () => tab_to(tab, end, keys: keys))
+  }
 }
