@@ -8,7 +8,7 @@ test "the page fits each screen, and picking a hole doesn't move the bench" {
   tab = open_tab("/?whistle=2655_1860-32_2180-32")
   tab.resize(each(340, 700, 1000, 1130), 800)
   before = tab.bounding_box(bench)
-  tab.focus("Hole 1")
+  tab.press_in("Hole 1", "enter")
   expect tab.is_visible("Plug") and tab.bounding_box(bench) == before
   expect not tab.overflows_horizontally(css(".stage"))
   tab.click("Show the list")

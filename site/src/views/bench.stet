@@ -34,8 +34,10 @@ fn hover(event: PointerEvent) {
 }
 
 // The arrow keys move a hole by half a millimeter, or by a tenth with Shift, and change its width.
-// Delete and Backspace plug it.
+// Delete and Backspace plug it. Enter picks it, which the focus mustn't, since the way from a hole
+// to its tools goes past the others.
 fn nudge(index: Size, event: KeyEvent) {
+  if event.key == "Enter" { return workshop.select(index) }
   if not (event.key.starts_with("Arrow") or event.key is "Delete" | "Backspace") { return }
   event.prevent_default()
   workshop.select(index)
@@ -109,7 +111,6 @@ view DrilledHole(index: Size, hole: whistle.Hole) {
     aria-valuemax={@scale.length}
     aria-valuenow={hole.position}
     aria-valuetext="{in_millimeters(2 * hole.radius)} wide at {in_millimeters(hole.position)}, {pitch.describe(sounded)}"
-    on.focus={workshop.select(index)}
     on.keydown={nudge(index, event)}
     on.pointerdown={dragging.take_hold(index, event)}
     on.pointermove={}

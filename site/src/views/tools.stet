@@ -25,7 +25,7 @@ pub view Tools() {
     if @chosen is some((index, hole)) {
       <HoleTools index={index} hole={hole}/>
     } else if not workshop.current.holes.is_empty() {
-      <p>"Pick a hole to tune it or plug it."</p>
+      <p>"Click a hole, or press Enter on it, to tune it or plug it."</p>
     }
   </div>
 }
