@@ -1,6 +1,6 @@
 // A press on the bench takes hold of the hole that it's on.
-import test_tabs { BrowserTab, css, open_blank_tab }
-import ./steps { bench }
+import test_tabs { BrowserTab, css, open_blank_tab, open_tab }
+import ./steps { bench, shown_whistle }
 
 with test_tabs
 
@@ -23,4 +23,45 @@ test "a finger on the middle of a hole picks it, and not the next one" {
   tab = open_on_touch_screen("2200_1500-20_1560-20")
   touch(tab, 700.0)
   expect picked(tab) == "Hole 1"
+}
+
+test "a finger or a mouse anywhere across a hole picks it, however crowded the holes are" {
+  set_time_limit(3m)
+  blueprint = each(
+    "4000_615-15_665-15_715-15_805-55_895-15_3835-15_3925-55",
+    "2000_655-55_745-15_835-55_965-55_1055-15_1105-15_1965-15",
+    "2651_1814-30_1929-36_2201-34",
+  )
+  is_touched = each(true, false)
+  tab = if is_touched { open_on_touch_screen(blueprint) } else { open_tab("/?whistle={blueprint}") }
+  built = shown_whistle(tab)
+
+  // Going from hole to hole means that no press finds its hole already picked.
+  for across in [-0.8, 0.0, 0.8] {
+    for index, hole in built.holes {
+      x = 100.0 + 880.0 * (F64(hole.position) + across * F64(hole.radius)) / F64(built.length)
+      if is_touched {
+        touch(tab, x)
+      } else {
+        tab.point_at(bench, x, 96.0)
+        tab.pointer_down()
+        tab.pointer_up()
+      }
+
+      expect picked(tab) == "Hole {index + 1}"
+    }
+  }
+
+  expect shown_whistle(tab) == built
+}
+
+test "a finger that just misses a hole picks the nearest, and one that's well clear drills" {
+  tab = open_on_touch_screen("2200_1500-20_1600-20")
+  for (x, hole) in [(674.0, 1), (722.0, 2), (718.0, 1), (766.0, 2)] {
+    touch(tab, x)
+    expect picked(tab) == "Hole {hole}" and tab.count(css(".hole")) == 2
+  }
+
+  touch(tab, 800.0)
+  expect tab.count(css(".hole")) == 3
 }
