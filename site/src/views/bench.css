@@ -7,7 +7,8 @@ text { text-anchor: middle; }
 
 .hole { cursor: move; outline: none; }
 .hole:focus-visible .grip { stroke: var(--chalk); stroke-dasharray: 3 3; }
-.grip { fill: transparent; }
+.grip, .touch { fill: transparent; }
+.touch { display: none; }
 .opening { fill: #120d05; stroke: #fdf0bd; stroke-opacity: 0.55; stroke-width: 1.2; }
 .leader { fill: none; stroke: var(--chalk-dim); opacity: 0.55; }
 .note { fill: var(--chalk); font-size: 18px; font-weight: 600; }
@@ -23,7 +24,8 @@ text { text-anchor: middle; }
 .preview text { fill: var(--slate); font-size: 13px; font-weight: 600; }
 
 @media (pointer: coarse) {
-  .grip { stroke: transparent; stroke-width: 28; }
+  .grip { pointer-events: none; }
+  .touch { display: inline; }
 }
 
 @media (width < 40rem) {

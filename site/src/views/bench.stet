@@ -14,6 +14,9 @@ const hint_width = 260.0
 // How far from the middle of the tube a click still drills it.
 const reach = 40.0
 
+// How much further off than a mouse a finger can take hold of a hole.
+const finger_margin = 14.0
+
 // Where on the tube the pointer is hovering.
 var aim: Int? = none
 
@@ -52,6 +55,15 @@ fn nudge(index: Size, event: KeyEvent) {
   }
 
   workshop.settle()
+}
+
+// The left and right ends of where a finger picks a hole. They never pass halfway to a neighbor.
+fn touch_span(holes: [whistle.Hole], index: Size) -> (F64, F64) {
+  margin = @scale.size_of(whistle.min_gap) + finger_margin
+  (near, far) = (@scale.x_of(holes[index].near_edge()), @scale.x_of(holes[index].far_edge()))
+  previous = holes[..index].last().map(other => @scale.x_of(other.far_edge())) else -F64.infinity()
+  next = holes.get(index + 1).map(other => @scale.x_of(other.near_edge())) else F64.infinity()
+  (max(near - margin, (previous + near) / 2.0), min(far + margin, (far + next) / 2.0))
 }
 
 pub view Bench() {
@@ -100,6 +112,7 @@ view DrilledHole(index: Size, hole: whistle.Hole) {
   if index >= workshop.current.holes.size { return }
 
   sounded = maker.pitch_at(workshop.current, index)
+  (left, right) = touch_span(workshop.current.holes, index)
 
   <g
     class="hole"
@@ -124,6 +137,13 @@ view DrilledHole(index: Size, hole: whistle.Hole) {
       cy={tube.middle_y}
       rx={radius + @scale.size_of(whistle.min_gap)}
       ry={reach}
+    />
+    <rect
+      class="touch"
+      x={left}
+      y={tube.middle_y - reach - finger_margin}
+      width={right - left}
+      height={2.0 * (reach + finger_margin)}
     />
     <circle class="opening" cx={x} cy={tube.middle_y} r={radius}/>
   </g>
