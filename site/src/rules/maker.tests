@@ -44,3 +44,10 @@ test "tuning any hole a second time changes nothing" (plan: Plan, pick: u8) {
   tune(edit built, index)
   expect built == tuned
 }
+
+test "Tune reaches a note that lies beyond a stretch where the pitch turns away from it" {
+  var built = drilled(3639, [(711, 44), (1358, 16), (2135, 37), (2218, 26), (3392, 48)])
+  before = pitch_at(built, 0)
+  tune(edit built, 0)
+  expect pitch_at(built, 0) == 100 * nearest_note(before)
+}
