@@ -42,6 +42,21 @@ pub fn tune(edit whistle: Whistle, index: Size) {
   spec aim = 100 * nearest_note(pitch_at(old whistle, index))
   claim (pitch_at(whistle, index) - aim).abs() <= (pitch_at(old whistle, index) - aim).abs()
 
+  // No other place for the hole is better in tune, or as well in tune and less far to slide.
+  spec from = (old whistle).holes[index]
+  claim every other: Whistle {
+    if other.has_changed_only(index, old whistle) and other.holes[index].radius == from.radius {
+      (
+        (pitch_at(whistle, index) - aim).abs(),
+        (whistle.holes[index].position - from.position).abs(),
+      )
+        <= (
+          (pitch_at(other, index) - aim).abs(),
+          (other.holes[index].position - from.position).abs(),
+        )
+    }
+  }
+
   note = nearest_note(pitch_at(whistle, index))
   while miss(whistle, index, note) > 0 {
     decreases miss(whistle, index, note)
