@@ -7,9 +7,6 @@ import ./whistle { Hole, Position, Radius, Whistle }
 // Roughly where a tin whistle has its holes, as percentages of its length.
 const usual_places: List<Int> = [83, 74, 67, 58, 50, 42, 91]
 
-// Tuning looks this far each way at a time, which is usually more than a quarter tone.
-const tuning_reach = 150
-
 // The pitch that a hole is for, which sounds when it's the first one that's open.
 pub fn pitch_at(whistle: Whistle, index: Size) -> Pitch {
   pitch_of(whistle, fingering.plain(index, whistle.holes.size), :lower)
@@ -57,25 +54,42 @@ pub fn tune(edit whistle: Whistle, index: Size) {
     }
   }
 
-  note = nearest_note(pitch_at(whistle, index))
-  while miss(whistle, index, note) > 0 {
-    decreases miss(whistle, index, note)
-
-    nearer = best_within_reach(whistle, index, note)
-    if miss(nearer, index, note) >= miss(whistle, index, note) { return }
-    whistle = nearer
+  // The pitch can turn back or leap as the hole slides, so every place is tried.
+  (note, start) = (nearest_note(pitch_at(whistle, index)), whistle.holes[index].position)
+  first = moved(whistle, index, 0).holes[index].position
+  last = moved(whistle, index, whistle.length).holes[index].position
+  places = List.filled_by(last - first + 1, i => first + i)
+  best =
+    places.min_by(place => (miss(moved(whistle, index, place), index, note), (place - start).abs()))
+  proof moving_reaches(whistle, index, whistle)
+  prove every other: Whistle {
+    if other.has_changed_only(index, whistle)
+        and other.holes[index].radius == whistle.holes[index].radius {
+      identical(moved(whistle, index, other.holes[index].position), other)
+        and places.has(other.holes[index].position)
+    }
+  } by {
+    if other.has_changed_only(index, whistle)
+        and other.holes[index].radius == whistle.holes[index].radius {
+      moving_reaches(whistle, index, other)
+      prove places[other.holes[index].position - first] == other.holes[index].position
+    }
   }
+
+  whistle = moved(whistle, index, best else panic("it can stay where it is"))
 }
 
-fn best_within_reach(whistle: Whistle, index: Size, note: Note) -> Whistle {
-  offsets = List.filled_by(2 * tuning_reach + 1, i => i - tuning_reach)
-  best = offsets.min_by(offset => (miss(slid(whistle, index, offset), index, note), offset.abs()))
-  slid(whistle, index, best else 0)
+proof fn moving_reaches(whistle: Whistle, index: Size, other: Whistle) {
+  require index < whistle.holes.size and other.has_changed_only(index, whistle)
+  require other.holes[index].radius == whistle.holes[index].radius
+  claim identical(moved(whistle, index, other.holes[index].position), other)
+  claim moved(whistle, index, 0).holes[index].position <= other.holes[index].position
+  claim other.holes[index].position <= moved(whistle, index, whistle.length).holes[index].position
 }
 
-fn slid(whistle: Whistle, index: Size, offset: Int) -> Whistle {
+fn moved(whistle: Whistle, index: Size, position: Int) -> Whistle {
   var tried = copy whistle
-  tried.move(index, whistle.holes[index].position + offset)
+  tried.move(index, position)
   tried
 }
 
