@@ -41,3 +41,10 @@ test "a tune is found even if its notes are all more than an octave above the lo
   trials = notes.map(note => Trial { fingering: [], pitch: 100 * note, overblown: 0 })
   expect Compass(trials, 25).arrange(:buns) is :playable(_)
 }
+
+test "a tune isn't locked on a whistle that has its notes over two octaves up" {
+  built = drilled(3281, [(1027, 40), (1376, 38), (2216, 27), (2321, 36)])
+  arrangement = Compass(chart.try_every_fingering(built), 40).arrange(:buns)
+  :playable(steps) = arrangement else panic("it has B6, C♯7 and E♭7")
+  expect notes_heard(built, steps[..3]) == [99, 97, 95]
+}
