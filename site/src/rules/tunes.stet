@@ -35,6 +35,16 @@ pub fn Compass.new(trials: [Trial], tolerance: Tolerance) -> Compass {
   // Each grip is a fingering that was tried, with a breath at which it's close enough to its note.
   claim every note, grip in result.grips { sounds(trials, grip, note, tolerance) }
 
+  // No note that a fingering is close enough to is left out, at either breath.
+  claim every note: Note {
+    if any trial in trials {
+      (trial.pitch - 100 * note).abs() <= tolerance
+        or (trial.overblown - 100 * note).abs() <= tolerance
+    } {
+      result.grips.has(note)
+    }
+  }
+
   lowest = trials.map(trial => nearest_note(trial.pitch)).min() else 0
   var grips = Map<Note, Grip>()
   for note in lowest..lowest + 3 * 12 {
@@ -59,7 +69,14 @@ spec fn sounds(trials: [Trial], grip: Grip, note: Note, tolerance: Tolerance) ->
 // Tries the tune in every key that starts in the whistle's first two octaves, and takes the lowest
 // of those that lack the fewest notes.
 pub fn Compass.arrange(self, tune: Tune) -> Arrangement {
-  written = tune.score.words().list().map(word => read_note(word))
+  // A tune is only locked if there's no key at all in which the whistle has its notes.
+  claim every shift: Int {
+    if every note in tune.written() { @grips.has(note.semitones + shift) } {
+      result is :playable(_)
+    }
+  }
+
+  written = tune.written()
   needed = written.map(note => note.semitones)
   bottom = needed.min() else 0
   shifts = List.filled_by(2 * 12, i => @lowest + i - bottom)
@@ -81,6 +98,8 @@ fn Compass.lacking(self, needed: [Int], shift: Int) -> List<Note> {
 
   notes.sorted()
 }
+
+fn Tune.written(self) -> List<Written> { @score.words().list().map(word => read_note(word)) }
 
 fn read_note(word: Str) -> Written {
   natural = "C D EF G A Bc d ef g a b".bytes.find(word[0]) else panic("a note starts with a letter")
