@@ -45,9 +45,10 @@ pub fn Compass.new(trials: [Trial], tolerance: Tolerance) -> Compass {
     }
   }
 
-  lowest = trials.map(trial => nearest_note(trial.pitch)).min() else 0
+  lower = trials.map(trial => nearest_note(trial.pitch))
+  reached = lower + trials.map(trial => nearest_note(trial.overblown))
   var grips = Map<Note, Grip>()
-  for note in lowest..lowest + 3 * 12 {
+  for note in (reached.min() else 0)..=(reached.max() else 0) {
     if closest(trials, note, :lower, tolerance) is some(trial) {
       grips[note] = Grip { fingering: trial.fingering, breath: breath.normal }
     } else if closest(trials, note, :upper, tolerance) is some(trial) {
@@ -55,7 +56,7 @@ pub fn Compass.new(trials: [Trial], tolerance: Tolerance) -> Compass {
     }
   }
 
-  Compass { lowest, grips }
+  Compass { lowest: lower.min() else 0, grips }
 }
 
 spec fn sounds(trials: [Trial], grip: Grip, note: Note, tolerance: Tolerance) -> Bool {
@@ -66,8 +67,8 @@ spec fn sounds(trials: [Trial], grip: Grip, note: Note, tolerance: Tolerance) ->
   }
 }
 
-// Tries the tune in every key that starts in the whistle's first two octaves, and takes the lowest
-// of those that lack the fewest notes.
+// Takes the lowest key that the whistle has all the notes for. If there's none, it names the fewest
+// that are lacking in a key that starts in the first two octaves, where they're easiest to drill.
 pub fn Compass.arrange(self, tune: Tune) -> Arrangement {
   // A tune is only locked if there's no key at all in which the whistle has its notes.
   claim every shift: Int {
@@ -79,10 +80,12 @@ pub fn Compass.arrange(self, tune: Tune) -> Arrangement {
   written = tune.written()
   needed = written.map(note => note.semitones)
   bottom = needed.min() else 0
-  shifts = List.filled_by(2 * 12, i => @lowest + i - bottom)
-  shift = shifts.min_by(shift => @lacking(needed, shift).size) else 0
-  lacking = @lacking(needed, shift)
-  if not lacking.is_empty() { return :lacking(lacking) }
+  shifts = @grips.keys().map(note => note - bottom)
+  shift = shifts.filter(it => needed.all(semitones => @grips.has(semitones + it))).min() else {
+    lacks = List.filled_by(2 * 12, i => @lacking(needed, @lowest + i - bottom))
+    return :lacking(lacks.min_by(notes => notes.size) else panic("there are 24 keys"))
+  }
+
   :playable(written.map(note => Step {
     grip: @grips.get(note.semitones + shift) else panic("no note is lacking"),
     time: tune.beat * note.beats,
