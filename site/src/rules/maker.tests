@@ -51,3 +51,8 @@ test "Tune reaches a note that lies beyond a stretch where the pitch turns away 
   tune(edit built, 0)
   expect pitch_at(built, 0) == 100 * nearest_note(before)
 }
+
+test "a place is found where the only room is less than a millimeter" {
+  built = drilled(2000, List.filled_by(6, i => (745 + 220 * i, 55)))
+  expect next_place(built, 32) is not none
+}
