@@ -21,11 +21,24 @@ pub fn foretell(whistle: Whistle, hole: Hole) -> Pitch? {
 
 // The first of the usual places that's free, or else the free place that's nearest to the foot.
 pub fn next_place(whistle: Whistle, radius: Radius) -> Position? {
+  claim if result is some(position) { has_room(whistle, position, radius) }
+  claim every position: Int {
+    if has_room(whistle, position, radius) { result is not none }
+  }
+
   usual = usual_places.map(percent => whistle.length * percent / 100)
   others = List.filled_by(whistle.length / 10, i => whistle.length - 10 * i)
   (usual + others)
     .filter_map(place => Position.of(place))
     .first_where(position => foretell(whistle, Hole { position, radius }) is not none)
+}
+
+spec fn has_room(whistle: Whistle, position: Int, radius: Int) -> Bool {
+  whistle.holes.size < 7
+    and 600 + radius <= position <= whistle.length - 20 - radius
+    and every other in whistle.holes {
+      (other.position - position).abs() >= other.radius + radius + 20
+    }
 }
 
 // Slides a hole as little as it takes to sound its nearest note, or as near to that as it can get.
