@@ -26,11 +26,20 @@ pub fn next_place(whistle: Whistle, radius: Radius) -> Position? {
     if has_room(whistle, position, radius) { result is not none }
   }
 
-  usual = usual_places.map(percent => whistle.length * percent / 100)
-  others = List.filled_by(whistle.length / 10, i => whistle.length - 10 * i)
-  (usual + others)
-    .filter_map(place => Position.of(place))
-    .first_where(position => foretell(whistle, Hole { position, radius }) is not none)
+  for percent in usual_places {
+    position = whistle.length * percent / 100
+    if foretell(whistle, Hole { position, radius }) is not none { return position }
+  }
+
+  for position in reverse 0..whistle.length {
+    invariant every later: Int {
+      if later > position { not has_room(whistle, later, radius) }
+    }
+
+    if foretell(whistle, Hole { position, radius }) is not none { return position }
+  }
+
+  none
 }
 
 spec fn has_room(whistle: Whistle, position: Int, radius: Int) -> Bool {
