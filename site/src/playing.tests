@@ -130,6 +130,7 @@ test "a plain tube's wave is drawn as one arch, and as two when it's overblown" 
       expect (drawn - 37.0 * (half_waves * 3.14159 * along).sin()).abs() < 0.2
     }
 
+    // A browser won't start sound for Shift alone, so stet notes a call that takes over 5 seconds.
     if half_waves == 1.0 {
       for key in ["shift", "space"] { tab.key_down(key) }
     }
