@@ -62,17 +62,9 @@ pub fn tune(edit whistle: Whistle, index: Size) {
   claim (pitch_at(whistle, index) - aim).abs() <= (pitch_at(old whistle, index) - aim).abs()
 
   // No other place for the hole is better in tune, or as well in tune and less far to slide.
-  spec from = (old whistle).holes[index]
   claim every other: Whistle {
-    if other.has_changed_only(index, old whistle) and other.holes[index].radius == from.radius {
-      (
-        (pitch_at(whistle, index) - aim).abs(),
-        (whistle.holes[index].position - from.position).abs(),
-      )
-        <= (
-          (pitch_at(other, index) - aim).abs(),
-          (other.holes[index].position - from.position).abs(),
-        )
+    if is_slid(other, index, old whistle) {
+      cost(whistle, index, old whistle) <= cost(other, index, old whistle)
     }
   }
 
@@ -83,16 +75,16 @@ pub fn tune(edit whistle: Whistle, index: Size) {
   places = List.filled_by(last - first + 1, i => first + i)
   best =
     places.min_by(place => (miss(moved(whistle, index, place), index, note), (place - start).abs()))
+
+  // Wherever the hole could be, that's one of the places that were tried.
   proof moving_reaches(whistle, index, whistle)
   prove every other: Whistle {
-    if other.has_changed_only(index, whistle)
-        and other.holes[index].radius == whistle.holes[index].radius {
+    if is_slid(other, index, whistle) {
       identical(moved(whistle, index, other.holes[index].position), other)
         and places.has(other.holes[index].position)
     }
   } by {
-    if other.has_changed_only(index, whistle)
-        and other.holes[index].radius == whistle.holes[index].radius {
+    if is_slid(other, index, whistle) {
       moving_reaches(whistle, index, other)
       prove places[other.holes[index].position - first] == other.holes[index].position
     }
@@ -101,9 +93,23 @@ pub fn tune(edit whistle: Whistle, index: Size) {
   whistle = moved(whistle, index, best else panic("it can stay where it is"))
 }
 
+// Whether two whistles differ in nothing but where this hole is.
+spec fn is_slid(after: Whistle, index: Size, before: Whistle) -> Bool {
+  index < before.holes.size
+    and after.has_changed_only(index, before)
+    and after.holes[index].radius == before.holes[index].radius
+}
+
+// How many cents the hole is off the note that it was nearest to, and then how far it has slid.
+spec fn cost(after: Whistle, index: Size, before: Whistle) -> (Int, Int) {
+  require index < after.holes.size and index < before.holes.size
+
+  cents = pitch_at(after, index) - 100 * nearest_note(pitch_at(before, index))
+  (cents.abs(), (after.holes[index].position - before.holes[index].position).abs())
+}
+
 proof fn moving_reaches(whistle: Whistle, index: Size, other: Whistle) {
-  require index < whistle.holes.size and other.has_changed_only(index, whistle)
-  require other.holes[index].radius == whistle.holes[index].radius
+  require is_slid(other, index, whistle)
   claim identical(moved(whistle, index, other.holes[index].position), other)
   claim moved(whistle, index, 0).holes[index].position <= other.holes[index].position
   claim other.holes[index].position <= moved(whistle, index, whistle.length).holes[index].position
