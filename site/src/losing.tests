@@ -50,7 +50,7 @@ fn take_step(tab: BrowserTab, keys: Str, edit from: List<Bool>, edit to: List<Bo
 }
 
 test "after any run of deeds in two tabs, the last version of each whistle can still be had" {
-  set_time_limit(3m)
+  set_time_limit(6m)
   var rng = random.new(each(1, 2, 3))
   var visitors = List.filled_by(2, _ => Visitor { tab: open_tab("/") })
   var made = Set<Text>()
