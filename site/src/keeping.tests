@@ -1,5 +1,5 @@
 import test_tabs { css, open_blank_tab, open_tab, role }
-import ./steps { drill_at, hole_notes, whistles_on_offer }
+import ./steps { choose, drill_at, hole_notes, listed, whistles_on_offer }
 
 with test_tabs
 
@@ -103,6 +103,17 @@ test "Start from lists your other whistles once each, newest first, and no earli
   expect tab.texts(role(:menuitem))[6..] == ["Yours, 300.0 mm: C5 D5 E5", "Yours, 265.5 mm: D5 F♯5"]
   tab.click("Yours, 300.0 mm: C5 D5 E5")
   expect hole_notes(tab) == ["E5", "D5"]
+}
+
+test "a saved whistle stays when another has its shape along the way" {
+  tab = open_tab("/")
+  for _ in 0..2 { tab.click("Drill a hole") }
+
+  choose(tab, "A plain tube")
+  for _ in 0..3 { tab.click("Drill a hole") }
+
+  tab.reload()
+  expect hole_notes(tab).size == 3 and listed(tab) == ["Yours, 265.5 mm: D5 E5 F♯5"]
 }
 
 test "the oldest of a hundred whistles can be picked on a phone" {

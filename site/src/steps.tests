@@ -90,3 +90,16 @@ pub fn start_from(tab: BrowserTab, item: Int) {
 
   tab.press("enter")
 }
+
+pub fn choose(tab: BrowserTab, item: Str) {
+  tab.click("Start from")
+  tab.click(item)
+}
+
+// The rows that Start from has for saved whistles.
+pub fn listed(tab: BrowserTab) -> List<Text> {
+  tab.click("Start from")
+  items = tab.texts(role(:menuitem))
+  tab.press("escape")
+  items.filter(item => item.starts_with("Yours"))
+}
