@@ -116,6 +116,37 @@ test "a saved whistle stays when another has its shape along the way" {
   expect hole_notes(tab).size == 3 and listed(tab) == ["Yours, 265.5 mm: D5 E5 F♯5"]
 }
 
+test "a link that has a saved whistle's shape is another whistle" {
+  tab = open_tab("/")
+  drill_at(tab, 218.0)
+  tab.visit("/?whistle=2655_2180-32")
+  drill_at(tab, 186.0)
+  expect listed(tab) == ["Yours, 265.5 mm: D5 E5"]
+}
+
+test "a friend's whistle isn't listed as yours just because Redo came back to it" {
+  tab = open_tab("/?whistle=3000")
+  tab.click("Undo")
+  tab.click("Redo")
+  tab.reload()
+  expect tab.value("Tube") == "3000"
+  choose(tab, "A plain tube")
+  expect listed(tab).is_empty()
+}
+
+test "a whistle that couldn't be saved for a while is listed once, in its last version" {
+  tab = open_tab("/")
+  if each(true, false) { tab.click("Drill a hole") }
+  tab.set_storage_full(true)
+  while hole_notes(tab).size < 2 { tab.click("Drill a hole") }
+
+  choose(tab, "A tin whistle in D")
+  tab.set_storage_full(false)
+  tab.click("Undo")
+  tab.click("Redo")
+  expect listed(tab) == ["Yours, 265.5 mm: D5 E5 F♯5"]
+}
+
 test "the oldest of a hundred whistles can be picked on a phone" {
   tab = open_blank_tab()
   tab.store(:local, "whistles", List.filled_by(100, i => "{2000 + 10 * i}").join(" "))

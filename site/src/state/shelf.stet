@@ -2,10 +2,11 @@
 import browser
 import router
 import widgets/toasts
-import ../rules/blueprint { Pattern }
+import ../rules/blueprint
+import ../rules/collection { Collection, Item }
 import ../rules/whistle { Whistle }
 
-// The whistle that was saved last is under `key`. Every whistle, newest first, is under `list_key`.
+// The whistle that the page opens with is under `key`, and the collection is under `list_key`.
 const key = "whistle"
 const list_key = "whistles"
 
@@ -13,34 +14,46 @@ var has_warned = false
 
 pub fn saved() -> Whistle? { blueprint.read(try Storage.get(:local, key)) }
 
-// Every whistle that has been saved, newest first, apart from patterns that were never changed.
-pub fn all_saved() -> List<Whistle> {
-  blueprints()
-    .filter(text => not Pattern.all.any(pattern => pattern.text == text))
-    .filter_map(text => blueprint.read(text))
+// Every shape that has been saved, newest first.
+pub fn all_saved() -> List<Whistle> { load().shapes().filter_map(shape => blueprint.read(shape)) }
+
+pub fn items_like(whistle: Whistle) -> List<Item> { load().with_shape(blueprint.write(whistle)) }
+
+// This is read afresh each time, since another tab may have saved.
+fn load() -> Collection {
+  collection.read(Storage.get(:local, list_key) else "", Storage.get(:local, key))
 }
 
-// This is read afresh each time, since another tab may have saved. The last one is missing from the
-// list if it was saved before the page kept one.
-fn blueprints() -> List<Text> {
-  listed = (Storage.get(:local, list_key) else "").words().list().map(word => Text(word))
-  last = Storage.get(:local, key) else return listed
-  [last] + listed.filter(text => text != last)
+// Saves a whistle that was last saved as `earlier`, and returns what it's now saved as.
+pub fn save(whistle: Whistle, earlier: [Item]) -> List<Item> {
+  var kept = load()
+  items = kept.save(blueprint.write(whistle), earlier)
+  if store_or_warn(kept, whistle) { items } else { earlier }
 }
 
-// Nothing leaves the shelf but `replaces`, which is the version that this whistle was made from.
-pub fn save(whistle: Whistle, replaces: Whistle?) {
+// Has the page open with this whistle, without making it one of the saved ones.
+pub fn open_with(whistle: Whistle) { _ = store_or_warn(load(), whistle) }
+
+fn store_or_warn(kept: Collection, last: Whistle) -> Bool {
   // The address no longer describes this whistle, and a reload mustn't bring the linked one back.
   if router.query(key) is not none { router.replace("?") }
-  (newest, outdated) = (blueprint.write(whistle), replaces.map(it => blueprint.write(it)))
-  kept = [newest] + blueprints().filter(text => text != newest and text != outdated)
-
-  // The list goes first, so that the last whistle is never overwritten until it's in there.
-  is_saved = Storage.set(:local, list_key, kept.join(" ")) and Storage.set(:local, key, newest)
+  is_saved = store(kept, last)
   if not is_saved and not @has_warned {
     @has_warned = true
     toasts.show("This browser won't save your whistle. Copy a link to keep it.", kind: :warning)
   }
+
+  is_saved
+}
+
+// Stores both or neither. The list goes first, so that the last whistle is never overwritten until
+// it's in there.
+fn store(kept: Collection, last: Whistle) -> Bool {
+  before = Storage.get(:local, list_key)
+  if not Storage.set(:local, list_key, kept.write()) { return false }
+  if Storage.set(:local, key, blueprint.write(last)) { return true }
+  _ = Storage.set(:local, list_key, before)
+  false
 }
 
 pub fn linked() -> Whistle? {

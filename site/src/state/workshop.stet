@@ -6,6 +6,7 @@ import extra/undo
 import widgets/toasts
 import ../rules/blueprint { Pattern }
 import ../rules/chart { Tolerance }
+import ../rules/collection { Item }
 import ../rules/maker
 import ../rules/whistle { Hole, Position, Refusal, Whistle }
 import ./shelf
@@ -19,10 +20,14 @@ pub var tolerance: Tolerance = 25
 // The selected hole as it was when the pointer took hold of it, for as long as that drag lasts.
 pub var grabbed: Hole? = none
 
-// The versions of one whistle share a number, and a whistle that takes its place has the next.
-data Version { whistle: Whistle, number: Int }
+// A step either changes the whistle on the bench, or puts another in its place.
+type Step = change | swap
 
-var settled = Version { whistle: @current, number: 0 }
+// `saved_as` is all that a change to this whistle may replace on the shelf. A whistle that's
+// borrowed, such as a friend's, isn't saved until it's changed.
+data Version { whistle: Whistle, reached_by: Step, saved_as: List<Item>, is_borrowed: Bool = false }
+
+var settled = as_opened(@current)
 var history = undo.History<Version>.new()
 
 pub live trials = chart.try_every_fingering(@current)
@@ -34,6 +39,11 @@ table explain(refusal: Refusal) -> Str {
   :no_fingers_left => "Seven holes is the most. Plug one to drill another."
   :off_the_tube    => "A hole has to fit on the bare brass."
   :too_close       => "That's too close to another hole."
+}
+
+fn as_opened(whistle: Whistle) -> Version {
+  saved_as = shelf.items_like(whistle)
+  Version { whistle, reached_by: :swap, is_borrowed: saved_as.is_empty(), saved_as }
 }
 
 // The hole that the bit would make. A position beyond the tube is left for the whistle to refuse.
@@ -82,17 +92,22 @@ pub fn plug_selected() {
 pub fn cut(length: Int) { @current.cut(length) }
 
 pub fn start_from(other: Whistle) {
-  swap_for(other)
-  shelf.save(other, replaces: none)
+  settle()
+  swap_for(Version { whistle: other, reached_by: :swap, saved_as: shelf.items_like(other) })
+  save()
 }
 
-fn swap_for(other: Whistle) {
-  settle()
+fn swap_for(other: Version) {
   @selected = none
-  if other == @current { return }
+  if other.whistle == @current { return }
   @history.record(@settled)
-  @settled = Version { whistle: other, number: @settled.number + 1 }
-  @current = other
+  @settled = other
+  @current = other.whistle
+}
+
+fn save() {
+  if @settled.is_borrowed { return shelf.open_with(@current) }
+  @settled.saved_as = shelf.save(@current, @settled.saved_as)
 }
 
 pub fn set_tolerance(cents: Tolerance) { @tolerance = cents }
@@ -102,8 +117,8 @@ pub fn settle() {
   @grabbed = none
   if @current == @settled.whistle { return }
   @history.record(@settled)
-  shelf.save(@current, replaces: @settled.whistle)
-  @settled.whistle = @current
+  @settled = Version { whistle: @current, reached_by: :change, saved_as: @settled.saved_as }
+  save()
 }
 
 // Ends any drag, and takes back what it did.
@@ -115,23 +130,30 @@ pub fn abandon() {
 pub fn step_back() {
   settle()
   before = @settled
-  if @history.undo(edit @settled) { show_settled(before) }
+  if @history.undo(edit @settled) { show_settled(before, before.reached_by) }
 }
 
 pub fn step_forward() {
   settle()
   before = @settled
-  if @history.redo(edit @settled) { show_settled(before) }
+  if @history.redo(edit @settled) { show_settled(before, @settled.reached_by) }
 }
 
-fn show_settled(before: Version) {
+fn show_settled(before: Version, step: Step) {
   if @settled.whistle.holes.size != @current.holes.size { @selected = none }
   @current = @settled.whistle
-  shelf.save(
-    @current,
-    replaces: if before.number == @settled.number { copy before.whistle } else { none },
-  )
+  if step == :change {
+    @settled.saved_as = before.saved_as
+    @settled.is_borrowed = false
+  }
+
+  save()
 }
 
-// Looking at a friend's whistle doesn't replace the saved one, and Undo goes back to that.
-task open_link { swap_for(shelf.linked() else return) }
+// Looking at a friend's whistle doesn't replace the saved one, and Undo goes back to that. It's
+// another whistle even if it has the same shape.
+task open_link {
+  whistle = shelf.linked() else return
+  linked = Version { whistle, reached_by: :swap, saved_as: [], is_borrowed: true }
+  if whistle == @current { @settled = linked } else { swap_for(linked) }
+}
