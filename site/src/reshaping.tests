@@ -74,6 +74,15 @@ test "the keys move, widen and plug a hole" {
   expect holes(tab).size == 1
 }
 
+test "the keys act at once on a hole that a click has just drilled" {
+  tab = open_with_a_hole()
+  for key in ["left", "left", "up"] { tab.press(key) }
+
+  expect holes(tab) == ["6.6 mm wide at 217.0 mm, E5 +15¢"]
+  tab.press("delete")
+  expect holes(tab).is_empty()
+}
+
 test "a hole can be drilled, moved, widened, tuned and plugged with the controls alone" {
   tab = open_tab("/")
   tab.click("Drill a hole")
