@@ -16,6 +16,12 @@ fn touch(tab: BrowserTab, x: F64) {
   tab.finger_up()
 }
 
+fn click(tab: BrowserTab, x: F64) {
+  tab.point_at(bench, x, 96.0)
+  tab.pointer_down()
+  tab.pointer_up()
+}
+
 fn picked(tab: BrowserTab) -> Text { tab.texts(css(".selection strong")).join("") }
 
 test "a finger on the middle of a hole picks it, and not the next one" {
@@ -40,14 +46,7 @@ test "a finger or a mouse anywhere across a hole picks it, however crowded the h
   for across in [-0.8, 0.0, 0.8] {
     for index, hole in built.holes {
       x = 100.0 + 880.0 * (F64(hole.position) + across * F64(hole.radius)) / F64(built.length)
-      if is_touched {
-        touch(tab, x)
-      } else {
-        tab.point_at(bench, x, 96.0)
-        tab.pointer_down()
-        tab.pointer_up()
-      }
-
+      if is_touched { touch(tab, x) } else { click(tab, x) }
       expect picked(tab) == "Hole {index + 1}"
     }
   }
@@ -64,4 +63,22 @@ test "a finger that just misses a hole picks the nearest, and one that's well cl
 
   touch(tab, 800.0)
   expect tab.count(css(".hole")) == 3
+}
+
+test "whichever hole a press picks, new or old, is the one that the keys act on" {
+  set_time_limit(3m)
+  is_touched = each(true, false)
+  tab = if is_touched { open_on_touch_screen("2200") } else { open_tab("/?whistle=2200") }
+
+  // A new hole comes before, between and after the others, and takes the focus from each kind.
+  for x in [700.0, 500.0, 700.0, 600.0, 900.0, 500.0, 400.0, 800.0] {
+    if is_touched { touch(tab, x) } else { click(tab, x) }
+    var wanted = shown_whistle(tab)
+    index = wanted.holes.find_where(hole => F64(hole.position) == (x - 100.0) * 2.5)
+      else panic("there's a hole where the press was")
+    expect picked(tab) == "Hole {index + 1}"
+    tab.press("up")
+    wanted.resize(index, wanted.holes[index].radius + 1)
+    expect shown_whistle(tab) == wanted
+  }
 }

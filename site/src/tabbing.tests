@@ -24,6 +24,13 @@ test "Plug fills the hole that was picked, after Shift+Tab has gone past the oth
   expect hole_notes(tab) == ["C♯6", "B5", "G5", "F♯5", "E5"]
 }
 
+test "Drill a hole keeps the focus, so Enter drills another" {
+  tab = open_tab("/")
+  tab.click("Drill a hole")
+  tab.press("enter")
+  expect hole_notes(tab).size == 2 and tab.is_focused("Drill a hole")
+}
+
 test "moving the focus through the page, either way, changes nothing on it" {
   set_time_limit(3m)
   tab = open_tab(tin_whistle)
