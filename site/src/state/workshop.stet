@@ -51,17 +51,19 @@ pub fn hole_at(position: Int) -> Hole {
   Hole { position: Position.of(position) else 0, radius: bit_radius }
 }
 
-pub fn drill(position: Int) {
+// Returns the new hole's index, or none if it was refused.
+pub fn drill(position: Int) -> Size? {
   settle()
   @selected = @current.drill(hole_at(position)) catch refusal {
     toasts.show(explain(refusal), kind: :warning)
-    return
+    return none
   }
 
   settle()
+  @selected
 }
 
-pub fn drill_next() { drill(maker.next_place(@current, bit_radius) else return) }
+pub fn drill_next() { _ = drill(maker.next_place(@current, bit_radius) else return) }
 
 pub fn select(index: Size) {
   if @selected == index { return }

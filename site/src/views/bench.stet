@@ -36,6 +36,12 @@ fn hover(event: PointerEvent) {
   @aim = if event.touch or workshop.grabbed is not none { none } else { position_under(event) }
 }
 
+// The new hole takes the focus, as an old one does when it's clicked, so that it has the keys.
+fn drill(event: PointerEvent) {
+  position = position_under(event) else return
+  if workshop.drill(position) is some(index) { Window.focus("hole-{index}") }
+}
+
 // The arrow keys move a hole by half a millimeter, or by a tenth with Shift, and change its width.
 // Delete and Backspace plug it. Enter picks it, which the focus mustn't, since the way from a hole
 // to its tools goes past the others.
@@ -86,7 +92,7 @@ pub view Bench() {
       width={drawing.width}
       height={height}
       fill="transparent"
-      on.click={if position_under(event) is some(position) { workshop.drill(position) }}
+      on.click={drill(event)}
     />
     for index, hole in workshop.current.holes key index {
       <DrilledHole index={index} hole={hole}/>
@@ -115,6 +121,7 @@ view DrilledHole(index: Size, hole: whistle.Hole) {
   (left, right) = touch_span(workshop.current.holes, index)
 
   <g
+    id="hole-{index}"
     class="hole"
     class.selected={workshop.selected == index}
     role="slider"
