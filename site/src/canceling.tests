@@ -1,5 +1,5 @@
 // A drag that's canceled leaves the whistle as it was, on the bench and as saved.
-import test_tabs { BrowserTab, open_tab }
+import test_tabs { BrowserTab, css, open_blank_tab, open_tab }
 import ./steps { drill_at, holes, on_bench }
 
 with test_tabs
@@ -35,5 +35,72 @@ test "after Escape, the rest of a drag of Position or Width changes nothing" {
   drag_and_escape(tab, each("Position", "Width"))
   expect holes(tab) == ["6.4 mm wide at 218.0 mm, E5 +7¢"]
   tab.click("Undo")
+  expect on_bench(tab) == "2655" and tab.is_disabled("Undo")
+}
+
+// A mouse or a finger, which stays level with the middle of a control.
+data Hand { tab: BrowserTab, control: Text, is_finger: Bool }
+
+// `right` is in pixels from the control's middle.
+fn Hand.move(self, right: F64) {
+  box = @tab.bounding_box(@control)
+  (x, y) = (box.width / 2.0 + right, box.height / 2.0)
+  if @is_finger { @tab.finger_move(@control, x, y) } else { @tab.point_at(@control, x, y) }
+}
+
+fn Hand.press(self) {
+  box = @tab.bounding_box(@control)
+  if @is_finger {
+    return @tab.finger_down(@control, box.width / 2.0, box.height / 2.0)
+  }
+
+  @move(0.0)
+  @tab.pointer_down()
+}
+
+fn Hand.lift(self) {
+  if @is_finger { @tab.finger_up() } else { @tab.pointer_up() }
+}
+
+// All that a drag could change: the whistle, the sliders and the browser's storage.
+fn all_shown_and_saved(tab: BrowserTab) -> List<Text> {
+  sliders = ["Tube", "Position", "Width"].map(slider => tab.value(slider))
+  [on_bench(tab)] + sliders + tab.stored_keys(:local).map(key => tab.stored(:local, key) else "")
+}
+
+test "a canceled drag of any control changes nothing more, and the next one works" {
+  set_time_limit(6m)
+  (is_finger, keys) = (each(false, true), each("escape", "ctrl+z"))
+  tab = open_blank_tab()
+  if is_finger { tab.add_touch_screen() }
+  tab.visit("/")
+  tab.click("Drill a hole")
+  whistle = on_bench(tab)
+  for control in ["Tube", "Position", "Width", css(".hole .opening")] {
+    hand = Hand { tab, control, is_finger }
+    before = all_shown_and_saved(tab)
+    hand.press()
+    hand.move(-30.0)
+    expect on_bench(tab) != whistle
+    tab.press(keys)
+    for right in [-45.0, 40.0] {
+      hand.move(right)
+      expect all_shown_and_saved(tab) == before
+    }
+
+    hand.lift()
+    expect all_shown_and_saved(tab) == before
+
+    // The next drag goes as far as it can, and is saved as one step.
+    hand.press()
+    for right in [-30.0, 200.0] { hand.move(right) }
+
+    hand.lift()
+    expect on_bench(tab) != whistle and tab.stored(:local, "whistle") == on_bench(tab)
+    tab.press("ctrl+z")
+    expect all_shown_and_saved(tab) == before
+  }
+
+  tab.press("ctrl+z")
   expect on_bench(tab) == "2655" and tab.is_disabled("Undo")
 }
