@@ -1,6 +1,6 @@
 // A drag that's canceled leaves the whistle as it was, on the bench and as saved.
 import test_tabs { BrowserTab, css, open_blank_tab, open_tab }
-import ./steps { drill_at, holes, on_bench }
+import ./steps { aim_at, drill_at, holes, on_bench }
 
 with test_tabs
 
@@ -36,6 +36,26 @@ test "after Escape, the rest of a drag of Position or Width changes nothing" {
   expect holes(tab) == ["6.4 mm wide at 218.0 mm, E5 +7¢"]
   tab.click("Undo")
   expect on_bench(tab) == "2655" and tab.is_disabled("Undo")
+}
+
+test "letting go of a canceled slider over the brass drills nothing" {
+  tab = open_tab("/")
+  point_along(tab, "Tube", 0.7)
+  tab.pointer_down()
+  tab.press("escape")
+  aim_at(tab, 218.0)
+  tab.pointer_up()
+  expect on_bench(tab) == "2655" and tab.is_disabled("Undo")
+}
+
+test "a slider still has the keys after Escape, whether or not that canceled a drag" {
+  tab = open_tab("/")
+  drag_and_escape(tab, "Tube")
+  for length in ["2656", "2657"] {
+    tab.press("right")
+    tab.press("escape")
+    expect tab.is_focused("Tube") and tab.stored(:local, "whistle") == length
+  }
 }
 
 // A mouse or a finger, which stays level with the middle of a control.

@@ -20,6 +20,9 @@ pub var tolerance: Tolerance = 25
 // The selected hole as it was when the pointer took hold of it, for as long as that drag lasts.
 pub var grabbed: Hole? = none
 
+// How many times Escape or Undo has taken something back. A slider's drag is over once this rises.
+pub var takebacks = 0
+
 // A step either changes the whistle on the bench, or puts another in its place.
 type Step = change | swap
 
@@ -126,11 +129,13 @@ pub fn settle() {
 // Ends any drag, and takes back what it did.
 pub fn abandon() {
   @grabbed = none
+  @takebacks += 1
   @current = @settled.whistle
 }
 
 pub fn step_back() {
   settle()
+  @takebacks += 1
   before = @settled
   if @history.undo(edit @settled) { show_settled(before, before.reached_by) }
 }

@@ -64,19 +64,38 @@ view HoleTools(index: Size, hole: Hole) {
 
 // A touch that's interrupted ends with no `change`.
 view Slider(label: Str, tenths: Int, low: Int, high: Int, step: Int, on.slide: Int) {
+  var is_held = false
+  var drags_canceled = 0
+
+  // A browser goes on with a slider's drag for as long as the field is there, so a new field takes
+  // its place, and its focus.
+  task cancel_drag {
+    restart on workshop.takebacks
+
+    if @is_held { @drags_canceled += 1 }
+    @is_held = false
+  }
+
   <label>
     <span class="caption">{label} " " <b>{in_millimeters(tenths)}</b></span>
     <input
       type="range"
+      key={@drags_canceled}
+      autofocus={@drags_canceled > 0}
       aria-label={label}
       aria-valuetext={in_millimeters(tenths)}
       min={low}
       max={high}
       step={step}
       value={tenths}
+      on.pointerdown={@is_held = true}
+      on.pointerup={@is_held = false}
       on.input={on.slide(value)}
       on.change={workshop.settle()}
-      on.pointercancel={workshop.settle()}
+      on.pointercancel={
+        @is_held = false
+        workshop.settle()
+      }
     />
   </label>
 }
