@@ -1,5 +1,5 @@
 import test_tabs { BrowserTab, css, open_tab, wait }
-import ./steps { charted, drill_at, fingers_down, heard, silence }
+import ./steps { charted, choose, drill_at, fingers_down, heard, silence }
 
 with test_tabs
 
@@ -54,6 +54,16 @@ test "clicking each note plays the pitch on its card, with the fingers on its ca
   expect tally(tab) == "128 fingerings tried · {cards.size} notes found · {odd_count} odd"
   wait(1s)
   expect heard(tab) == silence
+}
+
+test "a screen reader is told which holes a card covers" {
+  tab = open_tab("/")
+  choose(tab, "A tin whistle in D")
+  expect tab.name_of(css("button.note-card", showing: "G♯5"))
+    == "G♯5 odd +6¢ 833.5 Hz covered: 1, 2, 4, 5, 6"
+  for (note, holes) in [("D5", "1, 2, 3, 4, 5, 6"), ("C6", "2, 4, 5, 6"), ("C♯6", "none")] {
+    expect tab.name_of(css("button.note-card", showing: note)).ends_with("Hz covered: {holes}")
+  }
 }
 
 test "a card is played at normal breath, even over a steady hard one" {
