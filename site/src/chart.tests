@@ -1,4 +1,5 @@
 import test_tabs { BrowserTab, css, open_tab, wait }
+import ./rules/blueprint { Pattern }
 import ./steps { charted, choose, drill_at, fingers_down, heard, silence }
 
 with test_tabs
@@ -64,6 +65,31 @@ test "a screen reader is told which holes a card covers" {
   for (note, holes) in [("D5", "1, 2, 3, 4, 5, 6"), ("C6", "2, 4, 5, 6"), ("C♯6", "none")] {
     expect tab.name_of(css("button.note-card", showing: note)).ends_with("Hz covered: {holes}")
   }
+}
+
+fn expect_cards_agree(tab: BrowserTab) {
+  hole_count = tab.count(css(".hole"))
+  for card in charted(tab) {
+    target = css("button.note-card", text: card)
+    tab.click(target)
+    numbers = List.filled_by(hole_count, i => i + 1)
+    fingers = fingers_down(tab)
+    played = numbers.filter(number => fingers[number - 1] == 'x')
+    drawn = numbers.filter(number => {
+      tab.count(css(".note-card[aria-current=true] .dot.covered:nth-child({number})")) == 1
+    })
+
+    spoken = if played.is_empty() { "none" } else { played.map(number => "{number}").join(", ") }
+    expect drawn == played and tab.name_of(target) == "{card} covered: {spoken}"
+  }
+}
+
+test "every card speaks the fingering that it draws and plays, also once the holes are renumbered" {
+  set_time_limit(4m)
+  tab = open_tab("/?whistle={each(Pattern.tabor, Pattern.puzzle, Pattern.chromatic).text}")
+  expect_cards_agree(tab)
+  tab.press_in("Hole 1", "delete")
+  expect_cards_agree(tab)
 }
 
 test "a card is played at normal breath, even over a steady hard one" {
