@@ -54,3 +54,10 @@ proof fn counts_past_the_first_open(fingering: [Bool], first_open: Size, end: Si
 pub fn spelled(fingering: [Bool]) -> Text {
   fingering.map(is_covered => if is_covered { "●" } else { "○" }).join("")
 }
+
+// Names the covered holes by their numbers on the bench, as in "covered: 1, 2, 4".
+pub fn spoken(fingering: [Bool]) -> Text {
+  numbers = List.filled_by(fingering.size, hole => hole + 1).filter(number => fingering[number - 1])
+  if numbers.is_empty() { return "covered: none" }
+  "covered: {numbers.map(number => "{number}").join(", ")}"
+}

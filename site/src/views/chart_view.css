@@ -59,6 +59,7 @@ button.note-card:hover { border-color: var(--ink); }
 .dot { width: 11px; height: 11px; border: 1.5px solid var(--ink); border-radius: 50%; background: var(--sheet); }
 .dot.covered { background: var(--ink); }
 
+.figures, .ticks { order: 1; }
 .figures { display: grid; color: var(--muted-foreground); font-size: 0.72rem; line-height: 1.25; text-align: center; }
 .tuning { color: var(--foreground); font-weight: 600; }
 

@@ -64,13 +64,14 @@ view Card(trial: Trial) {
     on.click={player.puff(trial.fingering)}
   >
     <strong>{pitch.name(trial.pitch)}</strong>
-    <Diagram covered={trial.fingering}/>
     if is_odd { <span class="tag">"odd"</span> }
     <span class="figures">
       <span class="tuning">{pitch.tuning(trial.pitch)}</span>
       " "
       <span>{pitch.in_hertz(trial.pitch)}</span>
     </span>
+    // This is drawn above the figures but read after them, so that no hole's number runs into theirs.
+    <Diagram covered={trial.fingering}/>
     <Ticks
       note={nearest_note(trial.pitch)}
       best={cents_from(nearest_note(trial.pitch), trial.pitch)}
@@ -87,7 +88,7 @@ view Blank(note: Note) {
 }
 
 view Diagram(covered: List<Bool>) {
-  <span class="diagram">
+  <span class="diagram" role="img" aria-label={fingering.spoken(covered)}>
     for hole, is_covered in covered key hole {
       <span class="dot" class.covered={is_covered}></span>
     }
