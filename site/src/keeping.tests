@@ -97,10 +97,10 @@ test "Start from lists your other whistles once each, newest first, and no earli
   for _ in 0..2 { other_tab.click("Drill a hole") }
 
   tab.click("Start from")
-  expect tab.texts(role(:menuitem))[6..] == ["Yours, 300.0 mm: C5 D5 E5"]
+  expect tab.texts(role(:menuitem))[7..] == ["Yours, 300.0 mm: C5 D5 E5"]
   tab.click("A plain tube")
   tab.click("Start from")
-  expect tab.texts(role(:menuitem))[6..] == ["Yours, 300.0 mm: C5 D5 E5", "Yours, 265.5 mm: D5 F♯5"]
+  expect tab.texts(role(:menuitem))[7..] == ["Yours, 300.0 mm: C5 D5 E5", "Yours, 265.5 mm: D5 F♯5"]
   tab.click("Yours, 300.0 mm: C5 D5 E5")
   expect hole_notes(tab) == ["E5", "D5"]
 }

@@ -1,6 +1,6 @@
 // Steps and questions that the page tests share.
 import test_tabs { BrowserTab, css, open_tab, role }
-import ./rules/blueprint { Pattern }
+import ./rules/blueprint
 import ./rules/samples { drilled }
 import ./rules/whistle { Whistle }
 
@@ -64,16 +64,17 @@ fn tenths(millimeters: Str) -> Int {
 pub fn on_bench(tab: BrowserTab) -> Text { blueprint.write(shown_whistle(tab)) }
 
 // The whistles that someone who comes back can have: the one on the bench, and then any that
-// Start from has below its patterns. It leaves the browser's storage as it was.
+// Start from has of theirs. It leaves the browser's storage as it was.
 pub fn whistles_on_offer(browser: Str = "tab") -> List<Text> {
   tab = open_tab("/", browser: browser)
   stored = tab.stored_keys(:local).map(key => (key, tab.stored(:local, key)))
   var found: List<Text> = [on_bench(tab)]
-  tab.click("Start from")
-  items = tab.count(role(:menuitem))
-  tab.press("escape")
-  for item in Pattern.all.size..items {
-    start_from(tab, item)
+  for rows_below in 0..listed(tab).size {
+    tab.press_in("Start from", "enter")
+    tab.press("end")
+    for _ in 0..rows_below { tab.press("up") }
+
+    tab.press("enter")
     found.push(on_bench(tab))
     for (key, value) in stored { tab.store(:local, key, value) }
 

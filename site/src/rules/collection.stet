@@ -60,6 +60,14 @@ fn Collection.new_id(edit self) -> Int {
   @next_id - 1
 }
 
+pub fn Collection.throw_away(edit self, unwanted: [Item]) {
+  claim every item in unwanted { not @items.has(item) }
+  claim every item in old @items { unwanted.has(item) or @items.has(item) }
+  claim every item in @items { (old @items).has(item) }
+
+  @items.retain(item => not unwanted.has(item))
+}
+
 pub fn Collection.with_shape(self, shape: Str) -> List<Item> {
   @items.filter(item => item.shape == shape)
 }

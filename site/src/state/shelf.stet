@@ -34,9 +34,20 @@ pub fn save(whistle: Whistle, earlier: [Item]) -> List<Item> {
 // Has the page open with this whistle, without making it one of the saved ones.
 pub fn open_with(whistle: Whistle) { _ = store_or_warn(load(), whistle) }
 
+// Returns false, and changes nothing, if the browser won't store the removal.
+pub fn throw_away(items: [Item], then_open_with: Whistle) -> Bool {
+  var kept = load()
+  kept.throw_away(items)
+  if not store(kept, then_open_with) {
+    toasts.show("This browser won't save the removal, so you still have this whistle.", kind: :error)
+    return false
+  }
+
+  toasts.show("That whistle has been thrown away. Undo brings it back.")
+  true
+}
+
 fn store_or_warn(kept: Collection, last: Whistle) -> Bool {
-  // The address no longer describes this whistle, and a reload mustn't bring the linked one back.
-  if router.query(key) is not none { router.replace("?") }
   is_saved = store(kept, last)
   if not is_saved and not @has_warned {
     @has_warned = true
@@ -49,6 +60,8 @@ fn store_or_warn(kept: Collection, last: Whistle) -> Bool {
 // Stores both or neither. The list goes first, so that the last whistle is never overwritten until
 // it's in there.
 fn store(kept: Collection, last: Whistle) -> Bool {
+  // The address no longer describes this whistle, and a reload mustn't bring the linked one back.
+  if router.query(key) is not none { router.replace("?") }
   before = Storage.get(:local, list_key)
   if not Storage.set(:local, list_key, kept.write()) { return false }
   if Storage.set(:local, key, blueprint.write(last)) { return true }

@@ -23,8 +23,8 @@ pub var grabbed: Hole? = none
 // How many times Escape or Undo has taken something back. A slider's drag is over once this rises.
 pub var takebacks = 0
 
-// A step either changes the whistle on the bench, or puts another in its place.
-type Step = change | swap
+// A step changes the whistle on the bench, or puts another in its place and keeps it or not.
+type Step = change | swap | throw_away
 
 // `saved_as` is all that a change to this whistle may replace on the shelf. A whistle that's
 // borrowed, such as a friend's, isn't saved until it's changed.
@@ -102,6 +102,16 @@ pub fn start_from(other: Whistle) {
   save()
 }
 
+// This asks the shelf, since another tab may have changed the whistle or thrown it away.
+pub fn is_saved() -> Bool { shelf.items_like(@current).any(item => @settled.saved_as.has(item)) }
+
+pub fn throw_away() {
+  settle()
+  plain = Pattern.plain.build()
+  if not shelf.throw_away(@settled.saved_as, plain) { return }
+  swap_for(Version { whistle: plain, reached_by: :throw_away, saved_as: [] })
+}
+
 fn swap_for(other: Version) {
   @selected = none
   if other.whistle == @current { return }
@@ -143,7 +153,13 @@ pub fn step_back() {
 pub fn step_forward() {
   settle()
   before = @settled
-  if @history.redo(edit @settled) { show_settled(before, @settled.reached_by) }
+  if not @history.redo(edit @settled) { return }
+  if @settled.reached_by == :throw_away and not shelf.throw_away(before.saved_as, @settled.whistle) {
+    @history.undo(edit @settled)
+    return
+  }
+
+  show_settled(before, @settled.reached_by)
 }
 
 fn show_settled(before: Version, step: Step) {

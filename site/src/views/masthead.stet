@@ -24,7 +24,7 @@ pub view Masthead() {
             {pattern.title}
           </menus.MenuItem>
         }
-        <SavedWhistles/>
+        <SavedWhistles key={blueprint.write(workshop.current)}/>
       </menus.Menu>
       <button class="small" on.click={shelf.copy_link(workshop.current)}>
         <Icon name={icons.link}/>"Copy link"
@@ -60,11 +60,17 @@ pub view Masthead() {
   </header>
 }
 
-// This appears each time that the menu opens, so it has what other tabs have saved.
+// This appears each time that the menu opens, so it has what other tabs have saved, and afresh if
+// Undo changes the whistle meanwhile.
 view SavedWhistles() {
   var saved = shelf.all_saved()
+  var can_throw_away = workshop.is_saved()
   live others = @saved.filter(whistle => whistle != workshop.current)
 
+  <hr/>
+  <menus.MenuItem disabled={not @can_throw_away} on.click={workshop.throw_away()}>
+    "Throw this one away"
+  </menus.MenuItem>
   if not @others.is_empty() { <hr/> }
   for i, whistle in @others key i {
     <menus.MenuItem on.click={workshop.start_from(whistle)}>{describe(whistle)}</menus.MenuItem>
