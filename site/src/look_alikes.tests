@@ -1,8 +1,9 @@
-// Start from lists the last version of each whistle, even when whistles keep taking each other's
-// shapes. The model here knows a whistle by a name, and its shapes are tubes of a few lengths.
+// Start from lists the last version of each whistle that wasn't thrown away, even when whistles
+// keep taking each other's shapes. The model here knows a whistle by a name, and its shapes are
+// tubes of a few lengths.
 import random
 import test_tabs { BrowserTab, css, open_tab }
-import ./steps { choose, listed }
+import ./steps { can_throw_away, choose, listed }
 
 with test_tabs
 
@@ -15,7 +16,7 @@ data Made { name: Int, length: Int }
 data Model { made: List<Made> = [], opens_with: Int = plain, names_given: Int = 0 }
 
 // What a tab has on its bench, and how it came there. A row of the list can have several names.
-type Arrival = changed | swapped
+type Arrival = changed | swapped | threw_away
 data Shown { length: Int, names: List<Int>, arrival: Arrival = :swapped }
 data Visitor { tab: BrowserTab, now: Shown, past: List<Shown> = [], future: List<Shown> = [] }
 
@@ -37,10 +38,18 @@ fn Model.arrive(edit self, from: Shown, edit to: Shown, arrival: Arrival) {
   @opens_with = to.length
   match arrival {
     :changed => to.names = [@reshape(from.names.first(), from.length, to.length)]
-    :swapped => for i in reverse 0..to.names.size {
+    :swapped | :threw_away => for i in reverse 0..to.names.size {
       to.names[i] = @reshape(to.names[i], to.length, to.length)
     }
   }
+}
+
+fn Model.is_saved(self, shown: Shown) -> Bool {
+  @row(shown.length).names.any(name => shown.names.has(name))
+}
+
+fn Model.throw_away(edit self, shown: Shown) {
+  @made.retain(it => it.length != shown.length or not shown.names.has(it.name))
 }
 
 fn Model.others(self, on_bench: Int) -> List<Int> {
@@ -63,7 +72,7 @@ fn Visitor.go_to(edit self, edit model: Model, take next: Shown) {
   @future = []
 }
 
-type Deed = reshape | try_pattern | pick | follow_link | undo | redo | reload
+type Deed = reshape | try_pattern | pick | throw_away | follow_link | undo | redo | reload
 
 fn Visitor.do(edit self, edit model: Model, deed: Deed, length: Int) {
   match deed {
@@ -80,6 +89,11 @@ fn Visitor.do(edit self, edit model: Model, deed: Deed, length: Int) {
       choose(@tab, css("[role=menuitem]", showing: "Yours, {length / 10}."))
       @go_to(edit model, model.row(length))
     }
+    :throw_away => if model.is_saved(@now) {
+      choose(@tab, "Throw this one away")
+      model.throw_away(@now)
+      @go_to(edit model, Shown { length: plain, names: [], arrival: :threw_away })
+    }
     :follow_link => {
       @tab.visit("/?whistle={length}")
       @past = if length == model.opens_with { [] } else { [model.row(model.opens_with)] }
@@ -94,6 +108,7 @@ fn Visitor.do(edit self, edit model: Model, deed: Deed, length: Int) {
     :redo => {
       @tab.press("ctrl+shift+z")
       var later = @future.pop() else return
+      if later.arrival == :threw_away { model.throw_away(@now) }
       model.arrive(@now, edit later, copy later.arrival)
       @past.push(replace(edit @now, later))
     }
@@ -121,6 +136,7 @@ test "after each deed in either of two tabs, the list has the last version of ev
     edit visitor = visitors[rng.below(3) / 2]
     visitor.do(edit model, deeds[rng.below(deeds.size)], lengths[rng.below(lengths.size)])
     expect visitor.tab.value("Tube") == "{visitor.now.length}"
+    expect can_throw_away(visitor.tab) == model.is_saved(visitor.now)
     expect listed(visitor.tab).map(length_in) == model.others(visitor.now.length)
   }
 }

@@ -104,3 +104,10 @@ pub fn listed(tab: BrowserTab) -> List<Text> {
   tab.press("escape")
   items.filter(item => item.starts_with("Yours"))
 }
+
+pub fn can_throw_away(tab: BrowserTab) -> Bool {
+  tab.click("Start from")
+  is_enabled = tab.is_enabled("Throw this one away")
+  tab.press("escape")
+  is_enabled
+}

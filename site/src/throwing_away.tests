@@ -1,5 +1,5 @@
 import test_tabs { BrowserTab, css, open_blank_tab, open_tab, role, wait }
-import ./steps { choose, drill_at, listed, on_bench }
+import ./steps { can_throw_away, choose, drill_at, listed, on_bench }
 
 with test_tabs
 
@@ -14,13 +14,6 @@ fn open_with_two_whistles() -> BrowserTab {
   choose(tab, "A plain tube")
   drill_at(tab, 186.0)
   tab
-}
-
-fn can_throw_away(tab: BrowserTab) -> Bool {
-  tab.click("Start from")
-  is_enabled = tab.is_enabled(throw_away)
-  tab.press("escape")
-  is_enabled
 }
 
 test "a whistle that's thrown away leaves the plain tube and your others, and stays gone" {
