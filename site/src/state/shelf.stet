@@ -39,7 +39,10 @@ pub fn throw_away(items: [Item], then_open_with: Whistle) -> Bool {
   var kept = load()
   kept.throw_away(items)
   if not store(kept, then_open_with) {
-    toasts.show("This browser won't save the removal, so you still have this whistle.", kind: :error)
+    toasts.show(
+      "This browser won't save the removal, so you still have this whistle.",
+      kind: :error,
+    )
     return false
   }
 

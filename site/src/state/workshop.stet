@@ -66,7 +66,9 @@ pub fn drill(position: Int) -> Size? {
   @selected
 }
 
-pub fn drill_next() { _ = drill(maker.next_place(@current, bit_radius) else return) }
+pub fn drill_next() {
+  _ = drill(maker.next_place(@current, bit_radius) else return)
+}
 
 pub fn select(index: Size) {
   if @selected == index { return }
@@ -103,7 +105,9 @@ pub fn start_from(other: Whistle) {
 }
 
 // This asks the shelf, since another tab may have changed the whistle or thrown it away.
-pub fn is_saved() -> Bool { shelf.items_like(@current).any(item => @settled.saved_as.has(item)) }
+pub fn is_saved() -> Bool {
+  shelf.items_like(@current).any(item => @settled.saved_as.has(item))
+}
 
 pub fn throw_away() {
   settle()
@@ -154,7 +158,8 @@ pub fn step_forward() {
   settle()
   before = @settled
   if not @history.redo(edit @settled) { return }
-  if @settled.reached_by == :throw_away and not shelf.throw_away(before.saved_as, @settled.whistle) {
+  if @settled.reached_by == :throw_away
+      and not shelf.throw_away(before.saved_as, @settled.whistle) {
     @history.undo(edit @settled)
     return
   }

@@ -70,7 +70,8 @@ view Card(trial: Trial) {
       " "
       <span>{pitch.in_hertz(trial.pitch)}</span>
     </span>
-    // This is drawn above the figures but read after them, so that no hole's number runs into theirs.
+    // This is drawn above the figures but read after them, so that no hole's number runs into
+    // theirs.
     <Diagram covered={trial.fingering}/>
     <Ticks
       note={nearest_note(trial.pitch)}
