@@ -3,7 +3,7 @@ import ./pitch
 import ./samples { Plan }
 
 fn notes_of(pattern: Pattern) -> Text {
-  entries = chart.entries(chart.try_every_fingering(pattern.build()), 10)
+  entries = chart.entries(chart.try_every_fingering(pattern.build()), :lower, 10)
   entries
     .filter(entry => entry.trial is not none)
     .map(entry => pitch.note_name(entry.note))

@@ -61,96 +61,112 @@ fn miss(trial: Trial, note: Note, register: Register) -> Int {
   cents_from(note, trial.pitch_in(register)).abs()
 }
 
-// Has an entry for each note that the trials reach, and for at least an octave from the lowest.
-pub fn entries(trials: [Trial], tolerance: Tolerance) -> List<Entry> {
+// One part of the chart. It has an entry for each note that the trials reach in this register, and
+// for at least an octave from the lowest.
+pub fn entries(trials: [Trial], register: Register, tolerance: Tolerance) -> List<Entry> {
   claim terminates
   claim every entry in result {
-    entry.trial == closest(trials, entry.note, :lower, tolerance)
+    entry.trial == closest(trials, entry.note, register, tolerance)
   }
 
   claim every i, entry in result { entry.note == result[0].note + i }
   claim every trial in trials {
     not result.is_empty()
-      and result[0].note <= nearest_note(trial.pitch) < result[0].note + result.size
+      and result[0].note <= nearest_note(trial.pitch_in(register)) < result[0].note + result.size
   }
 
   // It runs from the lowest trial's note, and goes past the octave only as far as the highest's.
   claim if trials.is_empty() { result.is_empty() } else { result.size >= 13 }
-  claim result.is_empty() or any trial in trials { nearest_note(trial.pitch) == result[0].note }
+  claim result.is_empty()
+    or any trial in trials { nearest_note(trial.pitch_in(register)) == result[0].note }
   claim result.size <= 13 or any trial in trials {
-    nearest_note(trial.pitch) == result[0].note + result.size - 1
+    nearest_note(trial.pitch_in(register)) == result[0].note + result.size - 1
   }
 
-  notes = trials.map(trial => nearest_note(trial.pitch))
+  notes = trials.map(trial => nearest_note(trial.pitch_in(register)))
   lowest = notes.min() else return []
   highest = max(notes.max() else lowest, lowest + 12)
   List.filled_by(highest - lowest + 1, i => Entry {
     note: lowest + i,
-    trial: closest(trials, lowest + i, :lower, tolerance),
+    trial: closest(trials, lowest + i, register, tolerance),
   })
 }
 
 // These are the chart's promises in a player's terms. They go by what's heard when any fingering at
-// all is blown at any normal breath, and not by the trials.
+// all is blown, at any normal breath or any hard one, and not by the trials.
 pub proof fn chart_tells_the_truth(
   whistle: Whistle,
+  register: Register,
   tolerance: Tolerance,
   other: Fingering,
   strength: Breath,
 ) {
-  require other.size == whistle.holes.size and breath.zone_of(strength) == :normal
+  require other.size == whistle.holes.size
+  require (register, breath.zone_of(strength)) is (:lower, :normal) | (:upper, :hard)
 
   spec trials = try_every_fingering(whistle)
   spec heard = breath.blow(whistle, other, strength).pitch
 
   claim trials.count(trial => trial.fingering == other) == 1
-  claim every entry in entries(trials, tolerance) {
+  claim every entry in entries(trials, register, tolerance) {
     match entry.trial {
-      some(shown) => breath.blow(whistle, shown.fingering, strength).pitch == shown.pitch
-        and (shown.pitch - 100 * entry.note).abs() <= tolerance
-        and (shown.pitch - 100 * entry.note).abs() <= (heard - 100 * entry.note).abs()
+      some(shown) => breath.blow(whistle, shown.fingering, strength).pitch
+          == shown.pitch_in(register)
+        and (shown.pitch_in(register) - 100 * entry.note).abs() <= tolerance
+        and (shown.pitch_in(register) - 100 * entry.note).abs() <= (heard - 100 * entry.note).abs()
       none => (heard - 100 * entry.note).abs() > tolerance
     }
   }
 }
 
 // A fingering that's just as near to a note as the charted one is no plainer.
-pub proof fn ties_go_to_the_plainest(whistle: Whistle, tolerance: Tolerance, other: Fingering) {
+pub proof fn ties_go_to_the_plainest(
+  whistle: Whistle,
+  register: Register,
+  tolerance: Tolerance,
+  other: Fingering,
+) {
   require other.size == whistle.holes.size
 
-  spec heard = pitch_of(whistle, other, :lower)
+  spec heard = pitch_of(whistle, other, register)
 
-  claim every entry in entries(try_every_fingering(whistle), tolerance) {
+  claim every entry in entries(try_every_fingering(whistle), register, tolerance) {
     if entry.trial is some(shown)
-        and (shown.pitch - 100 * entry.note).abs() == (heard - 100 * entry.note).abs() {
+        and (shown.pitch_in(register) - 100 * entry.note).abs()
+          == (heard - 100 * entry.note).abs() {
       oddness(shown.fingering) <= oddness(other)
     }
   }
 }
 
 // The chart spans an octave, and goes as low and as high as any fingering does.
-pub proof fn chart_leaves_nothing_out(whistle: Whistle, tolerance: Tolerance, other: Fingering) {
+pub proof fn chart_leaves_nothing_out(
+  whistle: Whistle,
+  register: Register,
+  tolerance: Tolerance,
+  other: Fingering,
+) {
   require other.size == whistle.holes.size
 
   claim if try_every_fingering(whistle) returns trials {
     any trial in trials {
-      trial.fingering == other and trial.pitch == pitch_of(whistle, other, :lower)
+      trial.fingering == other and trial.pitch_in(register) == pitch_of(whistle, other, register)
     }
   }
 
-  claim entries(try_every_fingering(whistle), tolerance).size >= 13
+  claim entries(try_every_fingering(whistle), register, tolerance).size >= 13
   claim if try_every_fingering(whistle) returns trials
-      and entries(trials, tolerance) returns cards {
-    cards[0].note <= nearest_note(pitch_of(whistle, other, :lower)) < cards[0].note + cards.size
+      and entries(trials, register, tolerance) returns cards {
+    cards[0].note <= nearest_note(pitch_of(whistle, other, register)) < cards[0].note + cards.size
   }
 }
 
 // A card is named after its pitch. So this is what keeps a name from being wrong, or shown twice.
-pub proof fn each_card_is_its_own_note(whistle: Whistle, tolerance: Tolerance) {
-  spec cards = entries(try_every_fingering(whistle), tolerance)
+pub proof fn each_card_is_its_own_note(whistle: Whistle, register: Register, tolerance: Tolerance) {
+  spec cards = entries(try_every_fingering(whistle), register, tolerance)
 
   claim every entry in cards {
-    if entry.trial is some(shown) { nearest_note(shown.pitch) == entry.note }
+    if entry.trial is some(shown) { nearest_note(shown.pitch_in(register)) == entry.note }
   }
 
   claim every i, a in cards {

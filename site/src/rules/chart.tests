@@ -1,7 +1,7 @@
 import ./samples { Plan, fingers, tin_whistle }
 
-fn summary(built: Whistle, tolerance: Tolerance) -> List<Text> {
-  entries(try_every_fingering(built), tolerance).map(entry => {
+fn summary(built: Whistle, register: Register, tolerance: Tolerance) -> List<Text> {
+  entries(try_every_fingering(built), register, tolerance).map(entry => {
     shown = entry.trial.map(trial => fingering.spelled(trial.fingering)) else "blank"
     "{pitch.note_name(entry.note)} {shown}"
   })
@@ -12,11 +12,18 @@ fn trial(spelling: Str, cents: Pitch) -> Trial {
 }
 
 test "a tin whistle's chart has its scale and three odd fingerings" {
-  expect summary(tin_whistle(), 20) == [
+  expect summary(tin_whistle(), :lower, 20) == [
     "D5 ●●●●●●", "E♭5 blank", "E5 ●●●●●○", "F5 blank", "F♯5 ●●●●○○", "G5 ●●●○○○",
     "G♯5 ●●○●●●", "A5 ●●○○○○", "B♭5 ●○●●●○", "B5 ●○○○○○", "C6 ○●○●●●", "C♯6 ○○○○○○",
     "D6 blank",
   ]
+}
+
+test "blown hard, a tin whistle has the next octave, but for three notes" {
+  part = summary(tin_whistle(), :upper, 25)
+  expect part.size == 13
+  expect [part[0], part[4], part[12]] == ["D6 ●●●●●●", "F♯6 ●●●○●○", "D7 ○●○○○○"]
+  expect part.filter(entry => entry.ends_with("blank")) == ["E♭6 blank", "F6 blank", "A6 blank"]
 }
 
 test "a note at the edge of the tolerance is charted, and one a cent further is blank" {
@@ -31,9 +38,16 @@ test "a tie goes to the plainer fingering, but a cent nearer beats plainness" {
   expect closest([plain, trial("xox", 7396)], 74, :lower, 20) == trial("xox", 7396)
 }
 
-test "no trials make no chart" { expect entries([], 20).is_empty() }
+test "no trials make no chart" {
+  expect entries([], each(Register.lower, Register.upper), 20).is_empty()
+}
 
-test "no fingering is charted for two notes" (plan: Plan, tolerance: Tolerance) {
-  charted = entries(try_every_fingering(plan.build()), tolerance).filter_map(entry => entry.trial)
+test "no fingering is charted for two notes" (
+  plan: Plan,
+  register: Register,
+  tolerance: Tolerance,
+) {
+  charted =
+    entries(try_every_fingering(plan.build()), register, tolerance).filter_map(entry => entry.trial)
   expect Set.of(charted.map(found => found.fingering)).size == charted.size
 }

@@ -34,7 +34,7 @@ var settled = as_opened(@current)
 var history = undo.History<Version>.new()
 
 pub live trials = chart.try_every_fingering(@current)
-pub live entries = chart.entries(@trials, @tolerance)
+pub live entries = chart.entries(@trials, :lower, @tolerance)
 pub live can_undo = @history.can_undo()
 pub live can_redo = @history.can_redo()
 
