@@ -90,11 +90,14 @@ def expect_note(tab, what, hertz):
 def every_card_sounds_its_pitch(tab):
     # A card's fingers stay down after its puff, so a steady breath gives time to listen.
     tab.click(".mouth button.toggle")
-    while len(cards := tab.texts("button.note-card")) != 10:
-        time.sleep(0.05)
-    for index, card in enumerate(cards):
-        tab.click("button.note-card", index)
-        expect_note(tab, f"the card for {card.split()[0]}", hertz_in(card))
+    for part, breath in [("#blown-normally", 0.45), ("#blown-hard", 0.76)]:
+        for kind in ["mousePressed", "mouseReleased"]:
+            tab.mouse(kind, "#breath", height=breath)
+        while len(cards := tab.texts(f"{part} button.note-card")) != 10:
+            time.sleep(0.05)
+        for index, card in enumerate(cards):
+            tab.click(f"{part} button.note-card", index)
+            expect_note(tab, f"the card for {card.split()[0]}", hertz_in(card))
 
 
 def the_keys_blow_and_mute_silences(tab):

@@ -1,12 +1,12 @@
 // Whatever is done to the whistle, the chart on the screen is the one for the holes on the screen.
 import random
 import test_tabs { BrowserTab, css, open_tab }
-import ./rules/acoustics { pitch_of }
+import ./rules/acoustics { Register, pitch_of }
 import ./rules/fingering { Fingering, oddness }
 import ./rules/pitch
 import ./rules/samples { from_bits }
 import ./rules/whistle { Length, Whistle }
-import ./steps { holes, shown_whistle }
+import ./steps { hard_part, holes, normal_part, shown_whistle }
 
 with test_tabs
 
@@ -58,19 +58,26 @@ fn select(tab: BrowserTab, pick: Pick) -> Bool {
 
 data Tried { fingers: Fingering, cents: Int }
 
-// Every card's text, blank ones too, worked out without chart.stet.
-fn expected_cards(built: Whistle, tolerance: Int) -> List<Text> {
-  tried = List.filled_by(1 << built.holes.size, bits => {
+fn try_all(built: Whistle, register: Register) -> List<Tried> {
+  List.filled_by(1 << built.holes.size, bits => {
     fingers = from_bits(u8(bits), built)
-    Tried { fingers, cents: pitch_of(built, fingers, :lower) }
+    Tried { fingers, cents: pitch_of(built, fingers, register) }
   })
-
-  notes = tried.map(it => (it.cents + 50) / 100).sorted()
-  count = max(notes[notes.size - 1] - notes[0], 12) + 1
-  List.filled_by(count, i => expected_card(tried, notes[0] + i, tolerance))
 }
 
-fn expected_card(tried: [Tried], note: Int, tolerance: Int) -> Text {
+// The text of every card in a part, blank ones too, worked out without chart.stet.
+fn expected_cards(tried: [Tried], other_part: [Tried], advice: Str, tolerance: Int) -> List<Text> {
+  notes = tried.map(it => (it.cents + 50) / 100).sorted()
+  count = max(notes[notes.size - 1] - notes[0], 12) + 1
+  List.filled_by(count, i => {
+    note = notes[0] + i
+    is_in_other = expected_card(other_part, note, tolerance) is not none
+    blank = "{pitch.note_name(note)} {if is_in_other { advice } else { "has no fingering" }}"
+    expected_card(tried, note, tolerance) else blank
+  })
+}
+
+fn expected_card(tried: [Tried], note: Int, tolerance: Int) -> Text? {
   name = pitch.note_name(note)
   near = tried.filter(it => (it.cents - 100 * note).abs() <= tolerance)
   ranked = near.sorted_by(it => {
@@ -78,7 +85,7 @@ fn expected_card(tried: [Tried], note: Int, tolerance: Int) -> Text {
     ((it.cents - 100 * note).abs(), oddness(it.fingers), open_holes)
   })
 
-  best = ranked.first() else return "{name} has no fingering"
+  best = try ranked.first()
   tag = if oddness(best.fingers) > 0 { " odd" } else { "" }
   "{name}{tag} {pitch.tuning(best.cents)} {pitch.in_hertz(best.cents)}"
 }
@@ -89,7 +96,12 @@ fn follow(changes: [Change]) {
   for change in changes {
     make(tab, change)
     if change is :allow(closeness) { tolerance = closeness.cents }
-    expect tab.texts(css(".note-card")) == expected_cards(shown_whistle(tab), tolerance)
+    built = shown_whistle(tab)
+    (normal, hard) = (try_all(built, :lower), try_all(built, :upper))
+    expect tab.texts(css("{normal_part} .note-card"))
+      == expected_cards(normal, hard, "blow hard", tolerance)
+    expect tab.texts(css("{hard_part} .note-card"))
+      == expected_cards(hard, normal, "blow normally", tolerance)
   }
 }
 

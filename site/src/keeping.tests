@@ -18,7 +18,7 @@ test "a pattern replaces the whistle, and can be undone" {
   tab.click("Start from")
   tab.click("A tin whistle in D")
   expect hole_notes(tab) == ["C♯6", "B5", "A5", "G5", "F♯5", "E5"]
-  expect tab.texts(css(".tally")) == ["64 fingerings tried · 10 notes found · 3 odd"]
+  expect steps.tally(tab) == "64 fingerings tried · 10 notes found · 3 odd"
   tab.click("Undo")
   expect hole_notes(tab) == ["E5"]
 }

@@ -1,5 +1,5 @@
 import test_tabs { BrowserTab, css, open_tab, wait }
-import ./steps { drill_at, fingers_down, heard, silence }
+import ./steps { card_for, drill_at, fingers_down, heard, silence }
 
 with test_tabs
 
@@ -45,7 +45,7 @@ test "a tune stops for its button, for the player, and for a change to the whist
       0 => tab.click(buns)
       1 => tab.press("s")
       2 => tab.click("±40¢")
-      3 => tab.click(css(".cards li:first-child button"))
+      3 => tab.click(card_for("D5"))
       else => tab.click("Undo")
     }
 

@@ -1,6 +1,6 @@
 // Steps and questions that the page tests share.
 import test_tabs { BrowserTab, css, open_tab, role }
-import ./rules/blueprint
+import ./rules/blueprint { Pattern }
 import ./rules/samples { drilled }
 import ./rules/whistle { Whistle }
 
@@ -19,7 +19,28 @@ pub fn drill_at(tab: BrowserTab, millimeters: F64) {
 
 pub fn hole_notes(tab: BrowserTab) -> List<Text> { tab.texts(css(".hole .note")) }
 
-pub fn charted(tab: BrowserTab) -> List<Text> { tab.texts(css("button.note-card")) }
+// The selectors for the two parts of the chart.
+pub const normal_part = "#blown-normally"
+pub const hard_part = "#blown-hard"
+
+pub fn charted(tab: BrowserTab, part: Str = normal_part) -> List<Text> {
+  tab.texts(css("{part} button.note-card"))
+}
+
+pub fn card_for(note: Str, part: Str = normal_part) -> Text {
+  css("{part} button.note-card", showing: note)
+}
+
+pub fn tally(tab: BrowserTab, part: Str = normal_part) -> Text {
+  tab.texts(css("{part} .tally")).join("")
+}
+
+pub fn open_pattern(pattern: Pattern) -> BrowserTab { open_tab("/?whistle={pattern.text}") }
+
+pub fn move_hole(tab: BrowserTab, number: Int, position: Int) {
+  tab.press_in("Hole {number}", "enter")
+  tab.type("Position", "{position}")
+}
 
 // Each hole's width, position and note, such as "6.4 mm wide at 218.0 mm, E5 +7¢".
 pub fn holes(tab: BrowserTab) -> List<Text> {

@@ -34,6 +34,14 @@ pub fn zone_of(breath: Breath) -> Zone {
   Zone.all.first_where(zone => breath <= zone.ceiling) else :hard
 }
 
+// The breath with which the page sounds a register.
+pub table for_register(register: Register) -> Breath {
+  :lower => normal
+  :upper => hard
+}
+
+claim zone_of(for_register(:lower)) == :normal and zone_of(for_register(:upper)) == :hard
+
 // This is the only place where the pitch that's heard is worked out.
 pub fn blow(whistle: Whistle, fingering: [Bool], breath: Breath) -> Tone {
   claim terminates

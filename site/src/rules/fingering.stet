@@ -55,9 +55,9 @@ pub fn spelled(fingering: [Bool]) -> Text {
   fingering.map(is_covered => if is_covered { "●" } else { "○" }).join("")
 }
 
-// Names the covered holes by their numbers on the bench, as in "covered: 1, 2, 4".
-pub fn spoken(fingering: [Bool]) -> Text {
+// Names the covered holes by their numbers on the bench, as in "covered: 1, 2, 4, blown hard".
+pub fn spoken(fingering: [Bool], is_hard: Bool = false) -> Text {
   numbers = List.filled_by(fingering.size, hole => hole + 1).filter(number => fingering[number - 1])
-  if numbers.is_empty() { return "covered: none" }
-  "covered: {numbers.map(number => "{number}").join(", ")}"
+  holes = if numbers.is_empty() { "none" } else { numbers.map(number => "{number}").join(", ") }
+  if is_hard { "covered: {holes}, blown hard" } else { "covered: {holes}" }
 }

@@ -1,4 +1,5 @@
 // The fingers and the breath, and so the tone that the whistle is making.
+import ../rules/acoustics { Register }
 import ../rules/breath { Breath }
 import ../rules/fingering { Fingering }
 import ../rules/tunes { Grip, Step, Tune }
@@ -25,12 +26,21 @@ pub var steady_breath: Breath? = none
 // The tune that the page is playing.
 pub var tune: Tune? = none
 
+// The register that's sounding, or else the one that sounded last.
+pub var last_register = Register.lower
+
 pub live fingers = List.filled_by(workshop.current.holes.size, hole => @covered.has(hole))
 
 pub live strength: Breath? =
   [@pointer_breath, @key_breath, @page_breath, @steady_breath].filter_map(it => it).first()
 
 pub live tone = @strength.map(it => breath.blow(workshop.current, @fingers, it))
+
+task remember_register {
+  restart on @tone
+
+  if @tone is some(tone) { @last_register = tone.register }
+}
 
 pub fn toggle_finger(hole: Size) {
   stop_performing()
@@ -94,9 +104,10 @@ task rest_when_away {
 }
 
 // Puts the fingers down, leaves them there, and blows for a moment.
-pub fn puff(wanted: Fingering) {
+pub fn puff(wanted: Fingering, register: Register) {
   @tune = none
-  perform([Step { grip: Grip { fingering: wanted, breath: breath.normal }, time: puff_time }])
+  grip = Grip { fingering: wanted, breath: breath.for_register(register) }
+  perform([Step { grip, time: puff_time }])
 }
 
 pub fn start_tune(chosen: Tune, steps: List<Step>) {
@@ -140,7 +151,7 @@ task sound_selected_hole {
   stop_performing()
   hole = workshop.selected else return
   if @strength is none and @held_keys.is_empty() {
-    puff(fingering.plain(hole, workshop.current.holes.size))
+    puff(fingering.plain(hole, workshop.current.holes.size), :lower)
   }
 }
 

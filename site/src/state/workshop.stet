@@ -4,8 +4,9 @@
 // has been settled.
 import extra/undo
 import widgets/toasts
+import ../rules/acoustics { Register }
 import ../rules/blueprint { Pattern }
-import ../rules/chart { Tolerance }
+import ../rules/chart { Entry, Tolerance }
 import ../rules/collection { Item }
 import ../rules/maker
 import ../rules/whistle { Hole, Position, Refusal, Whistle }
@@ -34,7 +35,8 @@ var settled = as_opened(@current)
 var history = undo.History<Version>.new()
 
 pub live trials = chart.try_every_fingering(@current)
-pub live entries = chart.entries(@trials, :lower, @tolerance)
+live normal_entries = chart.entries(@trials, :lower, @tolerance)
+live hard_entries = chart.entries(@trials, :upper, @tolerance)
 pub live can_undo = @history.can_undo()
 pub live can_redo = @history.can_redo()
 
@@ -42,6 +44,14 @@ table explain(refusal: Refusal) -> Str {
   :no_fingers_left => "Seven holes is the most. Plug one to drill another."
   :off_the_tube    => "A hole has to fit on the bare brass."
   :too_close       => "That's too close to another hole."
+}
+
+// One part of the chart.
+pub fn entries(register: Register) -> List<Entry> {
+  match register {
+    :lower => @normal_entries
+    :upper => @hard_entries
+  }
 }
 
 fn as_opened(whistle: Whistle) -> Version {

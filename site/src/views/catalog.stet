@@ -33,7 +33,7 @@ fn row_for(trial: Trial, is_charted: Bool) -> Row {
 
 fn play(row: Row) {
   trial = workshop.trials.first_where(trial => spelled(trial.fingering) == row.holes) else return
-  player.puff(trial.fingering)
+  player.puff(trial.fingering, :lower)
 }
 
 pub view Catalog() {
@@ -54,7 +54,7 @@ pub view Catalog() {
 }
 
 view Listing() {
-  live charted = workshop.entries.filter_map(entry => entry.trial)
+  live charted = workshop.entries(:lower).filter_map(entry => entry.trial)
   live rows = workshop.trials.map(trial => row_for(trial, @charted.has(trial)))
   live columns = [
     column("holes", "Fingering", sortable: false),

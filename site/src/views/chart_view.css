@@ -1,4 +1,5 @@
 .chart { display: grid; gap: 0.6rem; }
+h3 { margin: 0; font: 600 1.15rem var(--font-heading); }
 .odd-count { color: var(--odd); font-weight: 600; }
 .legend { color: var(--muted-foreground); font-size: 0.85rem; }
 
@@ -36,6 +37,7 @@ button.note-card:hover { border-color: var(--ink); }
 .note-card[aria-current="true"] { border-color: var(--ink); box-shadow: 0 0 0 1.5px var(--ink); }
 .note-card.blank { --ink: var(--muted-foreground); border: var(--blank-border); background: none; }
 .note-card.blank strong { font-weight: 400; }
+.advice { color: var(--primary-text); font: italic 0.8rem / 1.1 var(--font-heading); text-align: center; }
 
 .tag {
   position: absolute;

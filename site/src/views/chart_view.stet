@@ -4,23 +4,14 @@ import ../rules/fingering { oddness }
 import ../rules/pitch { Note, cents_from, nearest_note }
 import ../state/player
 import ../state/workshop
+import ../rules/acoustics { Register }
 
 const tolerances: List<Tolerance> = [10, 25, 40]
 
-live charted = workshop.entries.filter_map(entry => entry.trial)
-live odd_count = @charted.count(trial => oddness(trial.fingering) > 0)
-
 pub view ChartView() {
-  <section class="chart" aria-label="Fingering chart">
+  <section id="blown-normally" class="chart" aria-label="Fingering chart">
     <header class="masthead">
-      <hgroup>
-        <h2>"Fingering chart"</h2>
-        <p class="tally">
-          "{workshop.trials.size.with_noun("fingering", "fingerings")} tried · "
-          "{@charted.size.with_noun("note", "notes")} found · "
-          <span class.odd-count={@odd_count > 0}>"{@odd_count} odd"</span>
-        </p>
-      </hgroup>
+      <hgroup><h2>"Fingering chart"</h2><Tally register={:lower}/></hgroup>
       <div class="row">
         <span class="muted" id="tolerance">"Close enough is"</span>
         <div class="segmented" role="group" aria-labelledby="tolerance">
@@ -36,17 +27,13 @@ pub view ChartView() {
         </div>
       </div>
     </header>
-    <ol class="cards">
-      for entry in workshop.entries key entry.note {
-        <li>
-          if entry.trial is some(trial) {
-            <Card trial={trial}/>
-          } else {
-            <Blank note={entry.note}/>
-          }
-        </li>
-      }
-    </ol>
+    <Cards register={:lower}/>
+  </section>
+  <section id="blown-hard" class="chart" aria-label="Blown hard">
+    <header class="masthead">
+      <hgroup><h3>"Blown hard"</h3><Tally register={:upper}/></hgroup>
+    </header>
+    <Cards register={:upper}/>
     <p class="legend">
       "Click a note to hear it. ● is covered, and an odd fingering covers a hole below an open one. "
       "Each tick is a fingering, placed by its cents (¢), or hundredths of a semitone."
@@ -54,42 +41,75 @@ pub view ChartView() {
   </section>
 }
 
-view Card(trial: Trial) {
+view Tally(register: Register) {
+  charted = workshop.entries(register).filter_map(entry => entry.trial)
+  odd_count = charted.count(trial => oddness(trial.fingering) > 0)
+
+  <p class="tally">
+    "{workshop.trials.size.with_noun("fingering", "fingerings")} tried · "
+    "{charted.size.with_noun("note", "notes")} found · "
+    <span class.odd-count={odd_count > 0}>"{odd_count} odd"</span>
+  </p>
+}
+
+view Cards(register: Register) {
+  <ol class="cards">
+    for entry in workshop.entries(register) key entry.note {
+      <li>
+        if entry.trial is some(trial) {
+          <Card trial={trial} register={register}/>
+        } else {
+          <Blank note={entry.note} register={register}/>
+        }
+      </li>
+    }
+  </ol>
+}
+
+view Card(trial: Trial, register: Register) {
   is_odd = oddness(trial.fingering) > 0
+  sounded = trial.pitch_in(register)
+  note = nearest_note(sounded)
 
   <button
     class="note-card plain"
     class.odd={is_odd}
-    aria-current={trial.fingering == player.fingers}
-    on.click={player.puff(trial.fingering)}
+    aria-current={register == player.last_register and trial.fingering == player.fingers}
+    on.click={player.puff(trial.fingering, register)}
   >
-    <strong>{pitch.name(trial.pitch)}</strong>
+    <strong>{pitch.name(sounded)}</strong>
     if is_odd { <span class="tag">"odd"</span> }
     <span class="figures">
-      <span class="tuning">{pitch.tuning(trial.pitch)}</span>
+      <span class="tuning">{pitch.tuning(sounded)}</span>
       " "
-      <span>{pitch.in_hertz(trial.pitch)}</span>
+      <span>{pitch.in_hertz(sounded)}</span>
     </span>
     // This is drawn above the figures but read after them, so that no hole's number runs into
     // theirs.
-    <Diagram covered={trial.fingering}/>
-    <Ticks
-      note={nearest_note(trial.pitch)}
-      best={cents_from(nearest_note(trial.pitch), trial.pitch)}
-    />
+    <Diagram covered={trial.fingering} is_hard={register == :upper}/>
+    <Ticks note={note} register={register} best={cents_from(note, sounded)}/>
   </button>
 }
 
-view Blank(note: Note) {
+view Blank(note: Note, register: Register) {
+  (other, advice) = match register {
+    :lower => (Register.upper, "blow hard")
+    :upper => (Register.lower, "blow normally")
+  }
+
   <div class="note-card blank">
     <strong>{pitch.note_name(note)}</strong>
-    <span class="sr-only">"has no fingering"</span>
-    <Ticks note={note} best={none}/>
+    if workshop.entries(other).any(entry => entry.note == note and entry.trial is not none) {
+      <span class="advice">{advice}</span>
+    } else {
+      <span class="sr-only">"has no fingering"</span>
+    }
+    <Ticks note={note} register={register} best={none}/>
   </div>
 }
 
-view Diagram(covered: List<Bool>) {
-  <span class="diagram" role="img" aria-label={fingering.spoken(covered)}>
+view Diagram(covered: List<Bool>, is_hard: Bool) {
+  <span class="diagram" role="img" aria-label={fingering.spoken(covered, is_hard: is_hard)}>
     for hole, is_covered in covered key hole {
       <span class="dot" class.covered={is_covered}></span>
     }
@@ -97,11 +117,13 @@ view Diagram(covered: List<Bool>) {
 }
 
 // Every fingering that's nearest to this note, on a strip from a quarter tone flat to one sharp.
-view Ticks(note: Note, best: Int?) {
+view Ticks(note: Note, register: Register, best: Int?) {
+  pitches = workshop.trials.map(trial => trial.pitch_in(register))
+
   <svg class="ticks" viewBox="-52 0 104 16" preserveAspectRatio="none" aria-hidden="true">
     <rect x={-workshop.tolerance} width={2 * workshop.tolerance} height="16"/>
-    for i, trial in workshop.trials.filter(trial => nearest_note(trial.pitch) == note) key i {
-      x = cents_from(note, trial.pitch)
+    for i, sounded in pitches.filter(it => nearest_note(it) == note) key i {
+      x = cents_from(note, sounded)
       <line x1={x} x2={x} y1="4" y2="12"/>
     }
     if best is some(cents) { <line class="best" x1={cents} x2={cents} y2="16"/> }
