@@ -1,5 +1,5 @@
 import test_tabs { css, open_tab }
-import ./steps { bench }
+import ./steps { bench, hard_part, normal_part }
 
 with test_tabs
 
@@ -13,4 +13,13 @@ test "the page fits each screen, and picking a hole doesn't move the bench" {
   expect not tab.overflows_horizontally(css(".stage"))
   tab.click("Show the list")
   expect not tab.overflows_horizontally(css("html"))
+}
+
+test "on a phone, a plain tube's twelve blanks fit in the row of its one card" {
+  tab = open_tab("/")
+  tab.resize(390, 800)
+  for part in [normal_part, hard_part] {
+    expect tab.count(css("{part} .blank")) == 12
+    expect tab.bounding_box(css("{part} .cards")).height < 150.0
+  }
 }

@@ -3,21 +3,23 @@ h3 { margin: 0; font: 600 1.15rem var(--font-heading); }
 .odd-count { color: var(--odd); font-weight: 600; }
 .legend { color: var(--muted-foreground); font-size: 0.85rem; }
 
+/* A wide screen has a little over an octave in each row. */
 .cards {
   display: grid;
-  grid-template-columns: repeat(auto-fit, minmax(4.2rem, 1fr));
+  grid-template-columns: repeat(auto-fill, minmax(max(4.2rem, 100% / 14 - 0.4rem), 1fr));
   gap: 0.4rem;
   margin: 0;
   padding: 0;
   list-style: none;
 }
 
-.cards li { display: grid; margin: 0; }
+.cards li { display: flex; flex-direction: column; gap: 2px; margin: 0; }
 
 .note-card {
   --ink: var(--primary-text);
   position: relative;
   display: flex;
+  flex: auto;
   flex-direction: column;
   align-items: center;
   justify-content: space-between;
@@ -69,3 +71,17 @@ button.note-card:hover { border-color: var(--ink); }
 .ticks rect { fill: var(--primary-text); opacity: 0.14; }
 .ticks line { stroke: var(--muted-foreground); vector-effect: non-scaling-stroke; }
 .ticks line.best { stroke: var(--ink); stroke-width: 3; }
+
+.stacked .blank {
+  display: grid;
+  grid-template-columns: 1.75rem minmax(0, 1fr);
+  align-content: center;
+  gap: 0 2px;
+  min-height: 0;
+  padding: 1px 0.25rem;
+  border-radius: 0.35rem;
+}
+
+.stacked .blank strong { font-size: 0.82rem; }
+.stacked .advice { grid-area: 2 / 1 / 3 / 3; font-size: 0.75rem; }
+.stacked .ticks { height: 10px; }

@@ -7,6 +7,19 @@ import ../state/workshop
 import ../rules/acoustics { Register }
 
 const tolerances: List<Tolerance> = [10, 25, 40]
+const blanks_per_cell = 6
+
+// A card has a cell to itself, and blanks that come together share one.
+fn in_cells(entries: [Entry]) -> List<List<Entry>> {
+  var cells = List<List<Entry>>()
+  for entry in entries {
+    has_room = cells.last() is some(cell) and cell[0].trial is none and cell.size < blanks_per_cell
+    if entry.trial is not none or not has_room { cells.push([]) }
+    cells[cells.size - 1].push(entry)
+  }
+
+  cells
+}
 
 pub view ChartView() {
   <section id="blown-normally" class="chart" aria-label="Fingering chart">
@@ -54,12 +67,14 @@ view Tally(register: Register) {
 
 view Cards(register: Register) {
   <ol class="cards">
-    for entry in workshop.entries(register) key entry.note {
-      <li>
-        if entry.trial is some(trial) {
-          <Card trial={trial} register={register}/>
-        } else {
-          <Blank note={entry.note} register={register}/>
+    for cell in in_cells(workshop.entries(register)) key cell[0].note {
+      <li class.stacked={cell.size > 1}>
+        for entry in cell key entry.note {
+          if entry.trial is some(trial) {
+            <Card trial={trial} register={register}/>
+          } else {
+            <Blank note={entry.note} register={register}/>
+          }
         }
       </li>
     }
