@@ -119,6 +119,6 @@ test "the list has every fingering in order of pitch, and plays one that isn't c
     "○● F♯5 +2¢ 740.8 Hz F6 +7¢ Odd Yes",
     "○○ F♯5 +33¢ 754.2 Hz F♯6 +6¢ Plain No",
   ]
-  tab.click("○○")
+  tab.click("covered: none")
   expect heard(tab) == "F♯5 +33¢ 754.2 Hz"
 }

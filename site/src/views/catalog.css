@@ -9,3 +9,4 @@
 
 .filters { margin-bottom: 0.5rem; }
 .holes { color: var(--primary-text); font-size: 1.05rem; letter-spacing: 0.08em; }
+.overblown { min-width: 5.5rem; color: var(--primary-text); }

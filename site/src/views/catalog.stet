@@ -2,7 +2,7 @@
 import fields
 import extra/data_table { column }
 import ../rules/chart { Trial }
-import ../rules/fingering { oddness, spelled }
+import ../rules/fingering { Fingering, oddness, spelled, spoken }
 import ../rules/pitch { Pitch, cents_from, nearest_note }
 import ../state/player
 import ../state/workshop
@@ -31,10 +31,7 @@ fn row_for(trial: Trial, is_charted: Bool) -> Row {
   }
 }
 
-fn play(row: Row) {
-  trial = workshop.trials.first_where(trial => spelled(trial.fingering) == row.holes) else return
-  player.puff(trial.fingering, :lower)
-}
+fn Row.fingering(self) -> Fingering { @holes.chars.list().map(hole => hole == '●') }
 
 pub view Catalog() {
   var is_open = false
@@ -77,16 +74,19 @@ view Listing() {
     <data_table.Table table={@table} label="Fingerings">
       view cell(row, field) {
         match field {
-          "holes" => <button class="small holes" on.click={play(row)}>
+          "holes" => <button class="small holes" aria-label={spoken(row.fingering())} on.click={player.puff(row.fingering(), :lower)}>
             if row.holes.is_empty() { "No holes" } else { {row.holes} }
           </button>
           "cents" => "{pitch.tuning(row.pitch)}"
           "pitch" => "{pitch.in_hertz(row.pitch)}"
-          "overblown" => "{pitch.describe(row.overblown)}"
+          "overblown" => <button class="small overblown" aria-label="{pitch.describe(row.overblown)} {spoken(row.fingering(), is_hard: true)}" on.click={player.puff(row.fingering(), :upper)}>
+            {pitch.describe(row.overblown)}
+          </button>
           else => "{@table.cell_text(row, field)}"
         }
       }
     </data_table.Table>
     <data_table.Footer table={@table}/>
+    <small class="muted">"Click a pitch under Blown hard to hear it. The other columns are for normal breath."</small>
   </div>
 }
