@@ -11,8 +11,8 @@ pub type Tolerance = Int where 0 <= it < 50
 // A fingering, with its pitch at normal breath and when it's blown hard.
 pub data Trial { fingering: Fingering, pitch: Pitch, overblown: Pitch }
 
-// A note is left blank if it has no trial.
-pub data Entry { note: Note, trial: Trial? }
+// A note is left blank if it has no trial. The others are close enough too, but weren't charted.
+pub data Entry { note: Note, trial: Trial?, others: List<Trial> }
 
 pub fn Trial.pitch_in(self, register: Register) -> Pitch {
   match register {
@@ -57,6 +57,26 @@ pub fn closest(trials: [Trial], note: Note, register: Register, tolerance: Toler
   best
 }
 
+// Every trial that's near enough to a note, from the easiest to the hardest.
+pub fn close_enough(
+  trials: [Trial],
+  note: Note,
+  register: Register,
+  tolerance: Tolerance,
+) -> List<Trial> {
+  claim is_permutation(result, trials.filter(trial => miss(trial, note, register) <= tolerance))
+
+  trials
+    .filter(trial => miss(trial, note, register) <= tolerance)
+    .sorted_by(trial => difficulty(trial, note, register))
+}
+
+// The least odd comes first, then the closest, then the one that covers the first hole to differ.
+fn difficulty(trial: Trial, note: Note, register: Register) -> (Size, Int, List<Bool>) {
+  open_holes = trial.fingering.map(is_covered => not is_covered)
+  (oddness(trial.fingering), miss(trial, note, register), open_holes)
+}
+
 fn miss(trial: Trial, note: Note, register: Register) -> Int {
   cents_from(note, trial.pitch_in(register)).abs()
 }
@@ -86,10 +106,13 @@ pub fn entries(trials: [Trial], register: Register, tolerance: Tolerance) -> Lis
   notes = trials.map(trial => nearest_note(trial.pitch_in(register)))
   lowest = notes.min() else return []
   highest = max(notes.max() else lowest, lowest + 12)
-  List.filled_by(highest - lowest + 1, i => Entry {
-    note: lowest + i,
-    trial: closest(trials, lowest + i, register, tolerance),
-  })
+  List.filled_by(highest - lowest + 1, i => entry_for(trials, lowest + i, register, tolerance))
+}
+
+fn entry_for(trials: [Trial], note: Note, register: Register, tolerance: Tolerance) -> Entry {
+  trial = closest(trials, note, register, tolerance)
+  others = close_enough(trials, note, register, tolerance).filter(other => other != trial)
+  Entry { note, trial, others }
 }
 
 // These are the chart's promises in a player's terms. They go by what's heard when any fingering at
@@ -176,6 +199,34 @@ pub proof fn each_card_is_its_own_note(whistle: Whistle, register: Register, tol
           and first.fingering == second.fingering {
         i == j
       }
+    }
+  }
+}
+
+// Any fingering at all is offered once for a note that it's close enough to, and never otherwise.
+pub proof fn each_way_is_offered_once(
+  whistle: Whistle,
+  register: Register,
+  tolerance: Tolerance,
+  way: Fingering,
+) {
+  require way.size == whistle.holes.size
+
+  spec cards = entries(try_every_fingering(whistle), register, tolerance)
+  spec heard = breath.blow(whistle, way, breath.for_register(register)).pitch
+
+  claim every entry in cards {
+    on_card = if entry.trial?.fingering == way { 1 } else { 0 }
+    wanted = if (heard - 100 * entry.note).abs() <= tolerance { 1 } else { 0 }
+    on_card + entry.others.count(other => other.fingering == way) == wanted
+  }
+}
+
+pub proof fn others_tell_the_truth(whistle: Whistle, register: Register, tolerance: Tolerance) {
+  claim every entry in entries(try_every_fingering(whistle), register, tolerance) {
+    every shown in entry.others {
+      heard = breath.blow(whistle, shown.fingering, breath.for_register(register)).pitch
+      heard == shown.pitch_in(register) and nearest_note(heard) == entry.note
     }
   }
 }

@@ -51,3 +51,14 @@ test "no fingering is charted for two notes" (
     entries(try_every_fingering(plan.build()), register, tolerance).filter_map(entry => entry.trial)
   expect Set.of(charted.map(found => found.fingering)).size == charted.size
 }
+
+test "the others go by oddness, then by closeness, and then by the first hole where they differ" {
+  trials = [
+    trial("oxxo", 7400), trial("oxoo", 7405), trial("xoxo", 7395), trial("ooxo", 7402),
+    trial("xxoo", 7420), trial("xooo", 7421), trial("oxxx", 7401),
+  ]
+  entry = entries(trials, each(Register.lower, Register.upper), 20)[0]
+  expect entry.trial == trials[0]
+  expect entry.others.map(other => fingering.spelled(other.fingering))
+    == ["●●○○", "○○●○", "●○●○", "○●○○", "○●●●"]
+}
