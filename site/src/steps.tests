@@ -24,11 +24,11 @@ pub const normal_part = "#blown-normally"
 pub const hard_part = "#blown-hard"
 
 pub fn charted(tab: BrowserTab, part: Str = normal_part) -> List<Text> {
-  tab.texts(css("{part} button.note-card"))
+  tab.texts(css("{part} > ol > li > button.note-card"))
 }
 
 pub fn card_for(note: Str, part: Str = normal_part) -> Text {
-  css("{part} button.note-card", showing: note)
+  css("{part} > ol > li > button.note-card", showing: note)
 }
 
 pub fn tally(tab: BrowserTab, part: Str = normal_part) -> Text {
@@ -131,4 +131,10 @@ pub fn can_throw_away(tab: BrowserTab) -> Bool {
   is_enabled = tab.is_enabled("Throw this one away")
   tab.press("escape")
   is_enabled
+}
+
+// The fingering that's drawn in one element, such as "xo".
+pub fn drawn_in(tab: BrowserTab, selector: Str) -> Text {
+  dots = List.filled_by(tab.count(css("{selector} .dot")).clamp(0, 7), i => "{selector} .dot.covered:nth-child({i + 1})")
+  dots.map(dot => if tab.count(css(dot)) == 1 { "x" } else { "o" }).join("")
 }

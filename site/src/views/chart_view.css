@@ -1,4 +1,4 @@
-.chart { display: grid; gap: 0.6rem; }
+.chart { --tint: color-mix(in srgb, var(--primary-text) 11%, transparent); display: grid; gap: 0.6rem; }
 h3 { margin: 0; font: 600 1.15rem var(--font-heading); }
 .odd-count { color: var(--odd); font-weight: 600; }
 .legend { color: var(--muted-foreground); font-size: 0.85rem; }
@@ -7,6 +7,7 @@ h3 { margin: 0; font: 600 1.15rem var(--font-heading); }
 .cards {
   display: grid;
   grid-template-columns: repeat(auto-fill, minmax(max(4.2rem, 100% / 14 - 0.4rem), 1fr));
+  grid-auto-flow: dense;
   gap: 0.4rem;
   margin: 0;
   padding: 0;
@@ -85,3 +86,25 @@ button.note-card:hover { border-color: var(--ink); }
 .stacked .blank strong { font-size: 0.82rem; }
 .stacked .advice { grid-area: 2 / 1 / 3 / 3; font-size: 0.75rem; }
 .stacked .ticks { height: 10px; }
+
+/* Every cell leaves room for this button, so that the cards in a row are of one height. */
+.cards:has(.more) > li:not(.others, :has(.more)) { padding-bottom: calc(1.6rem + 2px); }
+
+.more {
+  display: block;
+  height: 1.6rem;
+  min-height: 0;
+  border-radius: 0.4rem;
+  background: var(--tint);
+  color: var(--primary-text);
+  font-size: 0.8rem;
+  font-weight: 600;
+  text-align: center;
+}
+
+.more:hover { box-shadow: inset 0 0 0 1px currentColor; }
+.more[aria-expanded="true"] { background: var(--primary-text); color: var(--sheet); }
+
+/* The list comes right after its card, and the dense grid lets later cards finish that card's row. */
+.cards .others { grid-column: 1 / -1; gap: 0.4rem; padding: 0.5rem; border-radius: 0.6rem; background: var(--tint); }
+.others p { color: var(--primary-text); font-size: 0.85rem; font-weight: 600; }

@@ -9,6 +9,22 @@ import ../rules/acoustics { Register }
 const tolerances: List<Tolerance> = [10, 25, 40]
 const blanks_per_cell = 6
 
+// The card whose other fingerings are listed.
+var opened: (Register, Note)? = none
+
+live has_emptied = @opened is some((register, note))
+  and not workshop.entries(register).any(entry => entry.note == note and not entry.others.is_empty())
+
+task close_empty_list {
+  run while @has_emptied
+
+  @opened = none
+}
+
+fn card_name(note: Note, register: Register) -> Text {
+  if register == :upper { "{pitch.note_name(note)} blown hard" } else { pitch.note_name(note) }
+}
+
 // A card has a cell to itself, and blanks that come together share one.
 fn in_cells(entries: [Entry]) -> List<List<Entry>> {
   var cells = List<List<Entry>>()
@@ -72,13 +88,39 @@ view Cards(register: Register) {
         for entry in cell key entry.note {
           if entry.trial is some(trial) {
             <Card trial={trial} register={register}/>
+            if not entry.others.is_empty() { <More entry={entry} register={register}/> }
           } else {
             <Blank note={entry.note} register={register}/>
           }
         }
       </li>
+      if @opened == (register, cell[0].note) { <Others entry={cell[0]} register={register}/> }
     }
   </ol>
+}
+
+view More(entry: Entry, register: Register) {
+  is_open = @opened == (register, entry.note)
+
+  <button
+    class="more plain"
+    aria-label="{entry.others.size} more for {card_name(entry.note, register)}"
+    aria-expanded={is_open}
+    on.click={@opened = if is_open { none } else { (register, entry.note) }}
+  >
+    "{entry.others.size} more"
+  </button>
+}
+
+view Others(entry: Entry, register: Register) {
+  <li class="others">
+    <p id="others-title">"Other fingerings for {card_name(entry.note, register)}, least odd first"</p>
+    <ol class="cards" aria-labelledby="others-title">
+      for trial in entry.others key fingering.spelled(trial.fingering) {
+        <li><Card trial={trial} register={register}/></li>
+      }
+    </ol>
+  </li>
 }
 
 view Card(trial: Trial, register: Register) {
