@@ -77,31 +77,76 @@ fn expected_cards(tried: [Tried], other_part: [Tried], advice: Str, tolerance: I
   })
 }
 
+fn Tried.miss(self, note: Int) -> Int { (@cents - 100 * note).abs() }
+
+fn Tried.open_holes(self) -> List<Bool> { @fingers.map(is_covered => not is_covered) }
+
+fn Tried.card(self, note: Int) -> Text {
+  tag = if oddness(@fingers) > 0 { " odd" } else { "" }
+  "{pitch.note_name(note)}{tag} {pitch.tuning(@cents)} {pitch.in_hertz(@cents)}"
+}
+
+fn closest_first(tried: [Tried], note: Int, tolerance: Int) -> List<Tried> {
+  near = tried.filter(it => it.miss(note) <= tolerance)
+  near.sorted_by(it => (it.miss(note), oddness(it.fingers), it.open_holes()))
+}
+
 fn expected_card(tried: [Tried], note: Int, tolerance: Int) -> Text? {
-  name = pitch.note_name(note)
-  near = tried.filter(it => (it.cents - 100 * note).abs() <= tolerance)
-  ranked = near.sorted_by(it => {
-    open_holes = it.fingers.map(is_covered => not is_covered)
-    ((it.cents - 100 * note).abs(), oddness(it.fingers), open_holes)
+  closest_first(tried, note, tolerance).first().map(best => best.card(note))
+}
+
+// A card's list of others, with what a screen reader is told of each.
+data Offer { title: Text, others: List<Text> }
+
+fn expected_offers(tried: [Tried], is_hard: Bool, tolerance: Int) -> List<Offer> {
+  offers = List.filled_by(128, note => {
+    near = closest_first(tried, note, tolerance)
+    others = near[min(1, near.size)..].sorted_by(
+      it => (oddness(it.fingers), it.miss(note), it.open_holes())
+    )
+    Offer {
+      title: "{pitch.note_name(note)}{if is_hard { " blown hard" } else { "" }}",
+      others: others.map(it => "{it.card(note)} {fingering.spoken(it.fingers, is_hard: is_hard)}"),
+    }
   })
 
-  best = try ranked.first()
-  tag = if oddness(best.fingers) > 0 { " odd" } else { "" }
-  "{name}{tag} {pitch.tuning(best.cents)} {pitch.in_hertz(best.cents)}"
+  offers.filter(offer => not offer.others.is_empty())
+}
+
+// Checks the list that was open, or opens another if that has closed. Returns the open one's title.
+fn expect_list_follows(tab: BrowserTab, offers: [Offer], opened: Text?) -> Text? {
+  expect tab.texts(css(".more")) == offers.map(offer => "{offer.others.size} more")
+  var found = offers.first_where(offer => offer.title == opened)
+  if found is none {
+    expect tab.count(css(".others")) == 0
+    longest = try offers.max_by(offer => offer.others.size)
+    tab.click("{longest.others.size} more for {longest.title}")
+    found = longest
+  }
+
+  shown = try found
+  expect tab.count(css(".others button")) == shown.others.size
+  for i, other in shown.others {
+    expect tab.name_of(css(".others li:nth-child({i + 1}) button")) == other
+  }
+
+  shown.title
 }
 
 fn follow(changes: [Change]) {
   tab = open_tab(start)
-  var tolerance = 25
+  var tolerance = 25, opened: Text? = none
   for change in changes {
     make(tab, change)
     if change is :allow(closeness) { tolerance = closeness.cents }
     built = shown_whistle(tab)
     (normal, hard) = (try_all(built, :lower), try_all(built, :upper))
-    expect tab.texts(css("{normal_part} .note-card"))
+    expect tab.texts(css("{normal_part} > ol > li > .note-card"))
       == expected_cards(normal, hard, "blow hard", tolerance)
-    expect tab.texts(css("{hard_part} .note-card"))
+    expect tab.texts(css("{hard_part} > ol > li > .note-card"))
       == expected_cards(hard, normal, "blow normally", tolerance)
+    offers = expected_offers(normal, false, tolerance) + expected_offers(hard, true, tolerance)
+    opened = expect_list_follows(tab, offers, opened)
   }
 }
 
