@@ -1,5 +1,5 @@
 import test_tabs { BrowserTab, css, open_tab, wait }
-import ./steps { card_for, drill_at, fingers_down, heard, silence }
+import ./steps { card_for, drill_at, fingers_down, heard, open_pattern, silence }
 
 with test_tabs
 
@@ -38,7 +38,7 @@ test "a tune is played on the whistle's own fingerings, and then ends" {
 
 test "a tune stops for its button, for the player, and for a change to the whistle" {
   tab = open_with_three_notes()
-  for interruption in 0..5 {
+  for interruption in 0..6 {
     tab.click(buns)
     expect tab.texts(buns) == ["Hot Cross Buns Stop"]
     match interruption {
@@ -46,6 +46,7 @@ test "a tune stops for its button, for the player, and for a change to the whist
       1 => tab.press("s")
       2 => tab.click("±40¢")
       3 => tab.click(card_for("D5"))
+      4 => tab.click("Easiest")
       else => tab.click("Undo")
     }
 
@@ -68,4 +69,17 @@ test "a note above the chart is played by blowing hard" {
   tab.click("A tin whistle in D")
   tab.click(css(".song", showing: "Joy to the World"))
   expect heard(tab) == "D6 +1¢ 1175.3 Hz" and fingers_down(tab) == "xxxxxx"
+}
+
+test "the switch picks the fingerings that a tune is heard with, and changes no card or lock" {
+  tab = open_pattern(:tin)
+  before = tab.texts(css(".chart, .songbook ul"))
+  for (preference, fingers) in [("Closest", "xxxoxo"), ("Easiest", "xxxxoo")] {
+    expect tab.attribute("Closest", "aria-pressed") == "true"
+    tab.click(preference)
+    expect tab.texts(css(".chart, .songbook ul")) == before
+    tab.click("Greensleeves Hear it")
+    wait(190ms * 9)
+    expect heard(tab).starts_with("F♯6") and fingers_down(tab) == fingers
+  }
 }

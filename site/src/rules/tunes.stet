@@ -1,7 +1,8 @@
 // Some old tunes, and how to play them on a particular whistle.
+import ./acoustics { Register }
 import ./breath { Breath }
-import ./chart { Tolerance, Trial, closest }
-import ./fingering { Fingering }
+import ./chart { Tolerance, Trial, close_enough, closest }
+import ./fingering { Fingering, oddness }
 import ./pitch { Note, nearest_note }
 
 // In a score, a small letter is an octave above a capital, # sharpens, and a digit counts beats.
@@ -20,6 +21,12 @@ pub table Tune | title: Str           | beat: Duration | score: Str {
 // A way to sound a note.
 pub data Grip { fingering: Fingering, breath: Breath }
 
+// Which grip to take for a note that has several.
+pub table Preference | label: Str {
+  closest            | "Closest"
+  easiest            | "Easiest"
+}
+
 pub data Step { grip: Grip, time: Duration }
 
 pub type Arrangement = playable(steps: List<Step>) | lacking(notes: List<Note>)
@@ -30,8 +37,7 @@ pub type Compass { lowest: Note, grips: Map<Note, Grip> }
 // A written note, in semitones above C.
 data Written { semitones: Int, beats: Int }
 
-// A note on the chart keeps its charted fingering, and any other may be had by blowing hard.
-pub fn Compass.new(trials: [Trial], tolerance: Tolerance) -> Compass {
+pub fn Compass.new(trials: [Trial], tolerance: Tolerance, preference: Preference) -> Compass {
   // Each grip is a fingering that was tried, with a breath at which it's close enough to its note.
   claim every note, grip in result.grips { sounds(trials, grip, note, tolerance) }
 
@@ -49,14 +55,41 @@ pub fn Compass.new(trials: [Trial], tolerance: Tolerance) -> Compass {
   reached = lower + trials.map(trial => nearest_note(trial.overblown))
   var grips = Map<Note, Grip>()
   for note in (reached.min() else 0)..=(reached.max() else 0) {
-    if closest(trials, note, :lower, tolerance) is some(trial) {
-      grips[note] = Grip { fingering: trial.fingering, breath: breath.normal }
-    } else if closest(trials, note, :upper, tolerance) is some(trial) {
-      grips[note] = Grip { fingering: trial.fingering, breath: breath.hard }
+    found = match preference {
+      :closest => closest_grip(trials, note, tolerance)
+      :easiest => easiest_grip(trials, note, tolerance)
     }
+
+    if found is some(grip) { grips[note] = grip }
   }
 
   Compass { lowest: lower.min() else 0, grips }
+}
+
+// A note has the fingering on its card, from the chart's first part if it's in both.
+fn closest_grip(trials: [Trial], note: Note, tolerance: Tolerance) -> Grip? {
+  if closest(trials, note, :lower, tolerance) is some(trial) { return grip_of(trial, :lower) }
+  grip_of(try closest(trials, note, :upper, tolerance), :upper)
+}
+
+fn easiest_grip(trials: [Trial], note: Note, tolerance: Tolerance) -> Grip? {
+  claim if result is some(best) { sounds(trials, best, note, tolerance) }
+
+  // No way to sound the note is less odd, and a hard breath is taken only to be less odd.
+  claim every other: Grip {
+    if sounds(trials, other, note, tolerance) {
+      result is some(best)
+        and (oddness(best.fingering), best.breath) <= (oddness(other.fingering), other.breath)
+    }
+  }
+
+  normal = close_enough(trials, note, :lower, tolerance).map(trial => grip_of(trial, :lower))
+  hard = close_enough(trials, note, :upper, tolerance).map(trial => grip_of(trial, :upper))
+  (normal + hard).min_by(grip => (oddness(grip.fingering), grip.breath))
+}
+
+fn grip_of(trial: Trial, register: Register) -> Grip {
+  Grip { fingering: trial.fingering, breath: breath.for_register(register) }
 }
 
 spec fn sounds(trials: [Trial], grip: Grip, note: Note, tolerance: Tolerance) -> Bool {

@@ -1,8 +1,8 @@
-import ./samples { Plan, drilled, tin_whistle }
+import ./samples { Plan, drilled, fingers, tin_whistle }
 import ./whistle { Whistle }
 
 fn arranged(built: Whistle, tune: Tune) -> Arrangement {
-  Compass(chart.try_every_fingering(built), 25).arrange(tune)
+  Compass(chart.try_every_fingering(built), 25, :closest).arrange(tune)
 }
 
 fn notes_heard(built: Whistle, steps: [Step]) -> List<Note> {
@@ -25,9 +25,9 @@ test "a tin whistle plays a scale, with its top note blown hard" {
   expect steps[0].grip.breath == breath.hard and steps[0].time == 600ms
 }
 
-test "whatever is playable keeps the tune's intervals" (plan: Plan) {
+test "whatever is playable keeps the tune's intervals" (plan: Plan, preference: Preference) {
   built = plan.build()
-  compass = Compass(chart.try_every_fingering(built), 40)
+  compass = Compass(chart.try_every_fingering(built), 40, preference)
   for tune in Tune.all {
     :playable(steps) = compass.arrange(tune) else continue
     written = tune.score.words().list().map(word => read_note(word).semitones)
@@ -39,12 +39,44 @@ test "whatever is playable keeps the tune's intervals" (plan: Plan) {
 test "a tune is found even if its notes are all more than an octave above the lowest" {
   notes: List<Note> = [67, 81, 83, 85]
   trials = notes.map(note => Trial { fingering: [], pitch: 100 * note, overblown: 0 })
-  expect Compass(trials, 25).arrange(:buns) is :playable(_)
+  expect Compass(trials, 25, :closest).arrange(:buns) is :playable(_)
 }
 
 test "a tune isn't locked on a whistle that has its notes over two octaves up" {
   built = drilled(3281, [(1027, 40), (1376, 38), (2216, 27), (2321, 36)])
-  arrangement = Compass(chart.try_every_fingering(built), 40).arrange(:buns)
+  arrangement = Compass(chart.try_every_fingering(built), 40, :closest).arrange(:buns)
   :playable(steps) = arrangement else panic("it has B6, C♯7 and E♭7")
   expect notes_heard(built, steps[..3]) == [99, 97, 95]
+}
+
+// The easiest grip for D6, of fingerings that are this many cents from it at each breath.
+fn easiest_of(ways: [(Str, Int, Int)]) -> (Text, Breath)? {
+  trials = ways.map(((spelling, normal, hard)) => Trial {
+    fingering: fingers(spelling),
+    pitch: 8600 + normal,
+    overblown: 8600 + hard,
+  })
+
+  easiest_grip(trials, 86, 25).map(grip => (fingering.spelled(grip.fingering), grip.breath))
+}
+
+test "Easiest goes by oddness, then breath, then closeness, and then the first hole to differ" {
+  expect easiest_of([("oxo", 0, 1200), ("xxx", -1200, 25)]) == ("●●●", breath.hard)
+  expect easiest_of([("oxo", 0, 1200), ("xxx", -1200, 26)]) == ("○●○", breath.normal)
+  expect easiest_of([("xxx", -1200, 0), ("ooo", 25, 1200)]) == ("○○○", breath.normal)
+  expect easiest_of([("xoo", -9, 1200), ("ooo", 8, 1200)]) == ("○○○", breath.normal)
+  expect easiest_of([("ooo", 8, 1200), ("xoo", -8, 1200)]) == ("●○○", breath.normal)
+  expect easiest_of([("ooo", 26, -26)]) is none
+}
+
+test "the preference changes no key and no lock" (plan: Plan, tolerance: Tolerance) {
+  built = plan.build()
+  trials = chart.try_every_fingering(built)
+  (near, easy) = (Compass(trials, tolerance, :closest), Compass(trials, tolerance, :easiest))
+  for tune in Tune.all {
+    match (near.arrange(tune), easy.arrange(tune)) {
+      (:playable(a), :playable(b)) => expect notes_heard(built, a) == notes_heard(built, b)
+      (a, b) => expect a == b
+    }
+  }
 }

@@ -1,13 +1,11 @@
 // The tunes, with which of them this whistle can play.
 import icons { Icon }
 import ../rules/pitch { note_name }
-import ../rules/tunes { Arrangement, Compass, Tune }
+import ../rules/tunes { Arrangement, Preference, Tune }
 import ../state/player
-import ../state/workshop
+import ../state/repertoire
 
-live compass = Compass(workshop.trials, workshop.tolerance)
-live arrangements = Tune.all.map(tune => (tune, @compass.arrange(tune)))
-live playable_count = @arrangements.count(((_, arrangement)) => arrangement is :playable(_))
+live playable_count = repertoire.arrangements.count(((_, arrangement)) => arrangement is :playable(_))
 
 pub view Songbook() {
   <section class="songbook" aria-label="Tunes">
@@ -16,13 +14,24 @@ pub view Songbook() {
         <h2>"Tunes"</h2>
         <p>"Your whistle can play {@playable_count} of {Tune.all.size}."</p>
       </hgroup>
+      <div class="row"><span class="muted">"Fingerings"</span><PreferenceSwitch/></div>
     </header>
     <ul>
-      for (tune, arrangement) in @arrangements key tune {
+      for (tune, arrangement) in repertoire.arrangements key tune {
         <li><Song tune={tune} arrangement={arrangement}/></li>
       }
     </ul>
   </section>
+}
+
+view PreferenceSwitch() {
+  <div class="segmented" role="group" aria-label="Fingerings for tunes">
+    for preference in Preference.all {
+      <button class="small" aria-pressed={preference == repertoire.preference} on.click={repertoire.prefer(preference)}>
+        {preference.label}
+      </button>
+    }
+  </div>
 }
 
 view Song(tune: Tune, arrangement: Arrangement) {

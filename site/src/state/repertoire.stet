@@ -1,0 +1,15 @@
+// How each tune would be played on the whistle that's on the bench.
+import ../rules/tunes { Compass, Preference, Tune }
+import ./player
+import ./workshop
+
+pub var preference = Preference.closest
+
+live compass = Compass(workshop.trials, workshop.tolerance, @preference)
+pub live arrangements = Tune.all.map(tune => (tune, @compass.arrange(tune)))
+
+// A tune that's playing stops, or it would go on with the other fingerings.
+pub fn prefer(chosen: Preference) {
+  if chosen != @preference { player.stop_performing() }
+  @preference = chosen
+}
