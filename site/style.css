@@ -7,6 +7,7 @@
   --paper: light-dark(#f6f0e2, #161a19);
   --sheet: light-dark(#fffcf4, #202625);
   --odd: light-dark(#b23a1e, #ff9d7e);
+  --tint: color-mix(in srgb, var(--primary-text) 11%, transparent);
   --blank-border: 1px dashed light-dark(#d5ccb6, #39413f);
 
   /* The stage is dark in both themes, and these are its colors. */

@@ -11,6 +11,7 @@ import ./views/cutaway { Cutaway }
 import ./views/keys { Keys }
 import ./views/masthead { Masthead }
 import ./views/mouth { Mouth }
+import ./views/sheet { Sheet }
 import ./views/songbook { Songbook }
 import ./views/tools { Tools }
 
@@ -47,7 +48,7 @@ view Page() {
   >
     <Masthead/>
     <div class="stage dark">
-      <section class="workbench" aria-label="Workbench"><Tools/><Bench/><Cutaway/><Keys/></section>
+      <section class="workbench" aria-label="Workbench"><Tools/><Bench/><Cutaway/><Sheet/><Keys/></section>
       <Mouth/>
     </div>
     <ChartView/>

@@ -138,3 +138,5 @@ pub fn drawn_in(tab: BrowserTab, selector: Str) -> Text {
   dots = List.filled_by(tab.count(css("{selector} .dot")).clamp(0, 7), i => "{selector} .dot.covered:nth-child({i + 1})")
   dots.map(dot => if tab.count(css(dot)) == 1 { "x" } else { "o" }).join("")
 }
+
+pub fn sheet_notes(tab: BrowserTab) -> List<Text> { tab.texts(css("#notes strong")) }

@@ -7,7 +7,7 @@ with test_tabs
 const tin_whistle = "/?whistle=2646_1133-28_1334-31_1547-32_1799-27_1940-40_2196-34"
 
 fn tab_to(tab: BrowserTab, target: Str, keys: Str = "tab") {
-  for _ in 0..60 {
+  for _ in 0..100 {
     if tab.is_focused(target) { return }
     tab.press(keys)
   }

@@ -27,7 +27,7 @@ pub table Preference | label: Str {
   easiest            | "Easiest"
 }
 
-pub data Step { grip: Grip, time: Duration }
+pub data Step { note: Note, grip: Grip, beats: Int, time: Duration }
 
 pub type Arrangement = playable(steps: List<Step>) | lacking(notes: List<Note>)
 
@@ -120,7 +120,9 @@ pub fn Compass.arrange(self, tune: Tune) -> Arrangement {
   }
 
   :playable(written.map(note => Step {
+    note: note.semitones + shift,
     grip: @grips.get(note.semitones + shift) else panic("no note is lacking"),
+    beats: note.beats,
     time: tune.beat * note.beats,
   }))
 }

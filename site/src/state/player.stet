@@ -107,22 +107,22 @@ task rest_when_away {
 pub fn puff(wanted: Fingering, register: Register) {
   @tune = none
   grip = Grip { fingering: wanted, breath: breath.for_register(register) }
-  perform([Step { grip, time: puff_time }])
+  perform([(grip, puff_time)])
 }
 
 pub fn start_tune(chosen: Tune, steps: List<Step>) {
   stop_blowing()
   @tune = chosen
-  perform(steps)
+  perform(steps.map(step => (step.grip, step.time)))
 }
 
-action perform(steps: List<Step>) {
+action perform(notes: List<(Grip, Duration)>) {
   restart if running
 
-  for step in steps {
-    place_fingers(step.grip.fingering)
-    @page_breath = step.grip.breath
-    await sleep(step.time - tonguing_time)
+  for (grip, time) in notes {
+    place_fingers(grip.fingering)
+    @page_breath = grip.breath
+    await sleep(time - tonguing_time)
     @page_breath = none
     await sleep(tonguing_time)
   }

@@ -5,7 +5,7 @@ import ./workshop
 
 pub var preference = Preference.closest
 
-live compass = Compass(workshop.trials, workshop.tolerance, @preference)
+pub live compass = Compass(workshop.trials, workshop.tolerance, @preference)
 pub live arrangements = Tune.all.map(tune => (tune, @compass.arrange(tune)))
 
 // A tune that's playing stops, or it would go on with the other fingerings.

@@ -1,4 +1,4 @@
-.chart { --tint: color-mix(in srgb, var(--primary-text) 11%, transparent); display: grid; gap: 0.6rem; }
+.chart { display: grid; gap: 0.6rem; }
 h3 { margin: 0; font: 600 1.15rem var(--font-heading); }
 .odd-count { color: var(--odd); font-weight: 600; }
 .legend { color: var(--muted-foreground); font-size: 0.85rem; }
@@ -49,20 +49,6 @@ button.note-card:hover { border-color: var(--ink); }
   color: var(--odd);
   font: italic 0.75rem var(--font-heading);
 }
-
-.diagram {
-  display: grid;
-  gap: 2px;
-  min-width: 19px;
-  min-height: 2rem;
-  align-content: center;
-  padding: 5px 4px;
-  border-radius: 6px 6px 3px 3px;
-  background: light-dark(#efdca6, #4a4023);
-}
-
-.dot { width: 11px; height: 11px; border: 1.5px solid var(--ink); border-radius: 50%; background: var(--sheet); }
-.dot.covered { background: var(--ink); }
 
 .figures, .ticks { order: 1; }
 .figures { display: grid; color: var(--muted-foreground); font-size: 0.72rem; line-height: 1.25; text-align: center; }

@@ -4,6 +4,7 @@ import ../rules/fingering { oddness }
 import ../rules/pitch { Note, cents_from, nearest_note }
 import ../state/player
 import ../state/workshop
+import ./diagram { Diagram }
 import ../rules/acoustics { Register }
 
 const tolerances: List<Tolerance> = [10, 25, 40]
@@ -163,14 +164,6 @@ view Blank(note: Note, register: Register) {
     }
     <Ticks note={note} register={register} best={none}/>
   </div>
-}
-
-view Diagram(covered: List<Bool>, is_hard: Bool) {
-  <span class="diagram" role="img" aria-label={fingering.spoken(covered, is_hard: is_hard)}>
-    for hole, is_covered in covered key hole {
-      <span class="dot" class.covered={is_covered}></span>
-    }
-  </span>
 }
 
 // Every fingering that's nearest to this note, on a strip from a quarter tone flat to one sharp.

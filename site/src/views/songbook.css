@@ -1,10 +1,11 @@
 .songbook { display: grid; gap: 0.6rem; }
 
 ul { display: grid; grid-template-columns: repeat(4, 1fr); gap: 0.4rem; margin: 0; padding: 0; list-style: none; }
-li { display: grid; margin: 0; }
+li { display: flex; gap: 2px; margin: 0; }
 
 .song {
   display: grid;
+  flex: auto;
   grid-template-columns: auto 1fr;
   align-content: center;
   align-items: center;
@@ -26,6 +27,26 @@ button.song:hover, .song[aria-pressed="true"] { border-color: currentColor; }
 .song.locked { border: var(--blank-border); background: none; color: var(--muted-foreground); }
 .song.locked strong { font-weight: 400; }
 
+.learn {
+  display: block;
+  flex: none;
+  width: auto;
+  height: auto;
+  padding: 0.4rem 0.7rem;
+  border-radius: 0.6rem;
+  background: var(--tint);
+  color: var(--primary-text);
+  font-size: 0.85rem;
+  font-weight: 600;
+  text-align: center;
+}
+
+.learn:hover { box-shadow: inset 0 0 0 1px currentColor; }
+
 @media (width < 60rem) {
   ul { grid-template-columns: repeat(2, 1fr); }
+}
+
+@media (width < 40rem) {
+  li { flex-direction: column; }
 }

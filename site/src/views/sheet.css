@@ -1,0 +1,45 @@
+/* Its height is fixed, so that the keys and the pad never move from under a finger. */
+#sheet {
+  display: grid;
+  grid-template: auto 11.5rem / minmax(0, 1fr);
+  gap: 0.25rem;
+  padding: 0.5rem 0.5rem 0.25rem;
+  border-radius: 0.6rem;
+  outline: none;
+  background: var(--slate-deep);
+}
+
+header { display: flex; align-items: center; gap: 0.5rem; }
+h2 { flex: 1; padding-left: 0.25rem; color: var(--brass); font-size: 1.1rem; line-height: 1.1; }
+
+ol {
+  display: flex;
+  gap: 0.25rem;
+  margin: 0;
+  padding: 0 0 0.25rem;
+  overflow-x: auto;
+  list-style: none;
+  scrollbar-width: thin;
+}
+
+/* A note is as light or as dark as the chart's cards, so that a covered hole looks the same. */
+li {
+  --ink: var(--primary-text);
+  display: flex;
+  flex: 0 0 3.4rem;
+  flex-direction: column;
+  align-items: center;
+  justify-content: space-evenly;
+  margin: 0;
+  border-radius: 0.5rem;
+  background: var(--sheet);
+  color: var(--ink);
+  color-scheme: light dark;
+}
+
+li.odd { --ink: var(--odd); }
+li strong { font: 600 1rem / 1.2 var(--font-heading); }
+li small { order: 1; color: var(--muted-foreground); font-size: 0.75rem; }
+
+.message { display: grid; place-content: center; justify-items: center; gap: 0.6rem; text-align: center; }
+.message strong { font: 600 1.4rem var(--font-heading); }
