@@ -1,5 +1,5 @@
 // Steps and questions that the page tests share.
-import test_tabs { BrowserTab, css, open_tab, role }
+import test_tabs { BrowserTab, css, open_tab, role, wait }
 import ./rules/blueprint { Pattern }
 import ./rules/samples { drilled }
 import ./rules/whistle { Whistle }
@@ -135,8 +135,34 @@ pub fn can_throw_away(tab: BrowserTab) -> Bool {
 
 // The fingering that's drawn in one element, such as "xo".
 pub fn drawn_in(tab: BrowserTab, selector: Str) -> Text {
-  dots = List.filled_by(tab.count(css("{selector} .dot")).clamp(0, 7), i => "{selector} .dot.covered:nth-child({i + 1})")
+  dots = List.filled_by(
+    tab.count(css("{selector} .dot")).clamp(0, 7),
+    i => "{selector} .dot.covered:nth-child({i + 1})",
+  )
   dots.map(dot => if tab.count(css(dot)) == 1 { "x" } else { "o" }).join("")
 }
 
 pub fn sheet_notes(tab: BrowserTab) -> List<Text> { tab.texts(css("#notes strong")) }
+
+// The marked note's number on the sheet, counting from 1.
+pub fn marked_note(tab: BrowserTab) -> Int {
+  number = tab.count(css("#notes .played")) + 1
+  expect tab.count(css("#notes [aria-current=true]")) == 1
+  expect tab.attribute(css("#notes li:nth-child({number})"), "aria-current") == "true"
+  number
+}
+
+// Holds the keys for a fingering such as "xo", blows for a time, and lets go.
+pub fn play(tab: BrowserTab, fingers: Str, time: Duration, is_hard: Bool = false) {
+  var keys = List<Text>()
+  for hole, key in ["s", "d", "f", "j", "k", "l", ";"] {
+    if fingers.bytes.get(hole) == 'x' { keys.push(key) }
+  }
+
+  if is_hard { keys.push("shift") }
+  keys.push("space")
+  for key in keys { tab.key_down(key) }
+
+  wait(time)
+  for key in reverse keys { tab.key_up(key) }
+}

@@ -1,11 +1,50 @@
-// The tune that's being learned.
-import ../rules/tunes { Tune }
+// The tune that's being learned, and how far the player has got.
+import ../rules/practice { Practice }
+import ../rules/tunes { Step, Tune }
+import ./player
 import ./repertoire
+import ./workshop
 
 pub var tune: Tune? = none
+var progress = Practice([], 0)
 
 pub live arrangement = @tune.map(chosen => repertoire.compass.arrange(chosen))
+pub live mark = @progress.mark
 
-pub fn open(chosen: Tune) { @tune = chosen }
+live steps: List<Step> = if @arrangement is some(:playable(found)) { found } else { [] }
+
+pub fn open(chosen: Tune) {
+  @tune = chosen
+  start_again()
+}
 
 pub fn close() { @tune = none }
+
+fn start_again() {
+  @progress = Practice(@steps.map(step => step.note), workshop.tolerance)
+  listen()
+}
+
+task follow_changes {
+  restart on @tune, workshop.current, workshop.tolerance, repertoire.preference
+
+  start_again()
+}
+
+task follow_player {
+  restart on player.effort
+
+  listen()
+}
+
+// A note that's held is heard again when its time is up.
+action listen() {
+  restart if running
+
+  loop {
+    now = Clock.monotonic()
+    @progress.hear(player.effort, now)
+    due = @progress.due() else return
+    await sleep(due - now)
+  }
+}

@@ -2,6 +2,7 @@
 import ../rules/acoustics { Register }
 import ../rules/breath { Breath }
 import ../rules/fingering { Fingering }
+import ../rules/practice { Effort }
 import ../rules/tunes { Grip, Step, Tune }
 import ./workshop
 
@@ -35,6 +36,13 @@ pub live strength: Breath? =
   [@pointer_breath, @key_breath, @page_breath, @steady_breath].filter_map(it => it).first()
 
 pub live tone = @strength.map(it => breath.blow(workshop.current, @fingers, it))
+
+// The page is still performing in the gap after each of its notes.
+pub live effort: Effort = match @tone {
+  some(tone) if not perform.running => :playing(tone.pitch)
+  _ if [@pointer_breath, @key_breath, @steady_breath].any(it => it is not none) => :helped
+  else => :resting
+}
 
 task remember_register {
   restart on @tone

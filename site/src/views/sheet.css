@@ -14,9 +14,9 @@ h2 { flex: 1; padding-left: 0.25rem; color: var(--brass); font-size: 1.1rem; lin
 
 ol {
   display: flex;
-  gap: 0.25rem;
+  gap: 7px;
   margin: 0;
-  padding: 0 0 0.25rem;
+  padding: 6px;
   overflow-x: auto;
   list-style: none;
   scrollbar-width: thin;
@@ -26,7 +26,7 @@ ol {
 li {
   --ink: var(--primary-text);
   display: flex;
-  flex: 0 0 3.4rem;
+  flex: 0 0 3.1rem;
   flex-direction: column;
   align-items: center;
   justify-content: space-evenly;
@@ -38,6 +38,8 @@ li {
 }
 
 li.odd { --ink: var(--odd); }
+li.played { opacity: 0.4; }
+li[aria-current="true"] { background: light-dark(#ffeeb8, #4b4326); box-shadow: 0 0 0 2px var(--slate-deep), 0 0 0 5px var(--brass); }
 li strong { font: 600 1rem / 1.2 var(--font-heading); }
 li small { order: 1; color: var(--muted-foreground); font-size: 0.75rem; }
 
