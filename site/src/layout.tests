@@ -1,5 +1,5 @@
-import test_tabs { css, open_tab }
-import ./steps { bench, hard_part, normal_part }
+import test_tabs { BoundingBox, BrowserTab, css, open_tab, wait }
+import ./steps { bench, drawn_in, hard_part, normal_part, open_pattern, play }
 
 with test_tabs
 
@@ -22,4 +22,50 @@ test "on a phone, a plain tube's twelve blanks fit in the row of its one card" {
     expect tab.count(css("{part} .blank")) == 12
     expect tab.bounding_box(css("{part} .cards")).height < 150.0
   }
+}
+
+// This allows for the browser's rounding to a pixel.
+fn is_inside(inner: BoundingBox, outer: BoundingBox) -> Bool {
+  inner.x > outer.x - 1.0
+    and inner.y > outer.y - 1.0
+    and inner.x + inner.width < outer.x + outer.width + 1.0
+    and inner.y + inner.height < outer.y + outer.height + 1.0
+}
+
+fn expect_ready_to_play(tab: BrowserTab, width: Int) {
+  screen = BoundingBox { x: 0.0, y: 0.0, width: F64(width), height: 800.0 }
+  expect tab.bounding_boxes(css("#notes, .caps, #breath")).count(box => is_inside(box, screen)) == 3
+  strip = tab.bounding_box(css("#notes"))
+  to_come = tab.bounding_boxes(css("#notes li:not(.played)"))
+  expect to_come[..min(3, to_come.size)].all(box => is_inside(box, strip))
+}
+
+test "through the longest tune, the next three notes stay in view with the keys and the pad" {
+  set_time_limit(5m)
+  width = each(390, 1280)
+  tab = open_pattern(:chromatic)
+  tab.set_reduced_motion(true)
+  tab.resize(width, 800)
+  tab.click("Learn it: The Mountain King")
+  pad = tab.bounding_box(css("#breath"))
+  for _ in 0..26 {
+    expect_ready_to_play(tab, width)
+    marked = "#notes [aria-current=true]"
+    play(tab, drawn_in(tab, marked), 200ms, is_hard: tab.has_text(css(marked), "+"))
+  }
+
+  expect tab.is_visible("Start again") and tab.bounding_box(css("#breath")) == pad
+  tab.click("Start again")
+  expect_ready_to_play(tab, width)
+  expect not tab.overflows_horizontally(css("html"))
+}
+
+test "a note that's played from further down the page brings the sheet back" {
+  tab = open_pattern(:tin)
+  tab.resize(390, 800)
+  tab.click("Learn it: Hot Cross Buns")
+  tab.click("Show the list")
+  expect tab.bounding_box(css("#sheet")).y < 0.0
+  play(tab, "xxxxoo", 300ms)
+  expect_ready_to_play(tab, 390)
 }

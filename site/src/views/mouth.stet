@@ -38,7 +38,7 @@ fn step_steady_breath(change: Int) {
 pub view Mouth() {
   is_steady = player.steady_breath is not none
 
-  <section class="mouth" aria-label="Blowing">
+  <section id="mouth" class="mouth" aria-label="Blowing">
     <Tuner/>
     <div
       id="breath"

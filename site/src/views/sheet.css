@@ -10,7 +10,9 @@
 }
 
 header { display: flex; align-items: center; gap: 0.5rem; }
-h2 { flex: 1; padding-left: 0.25rem; color: var(--brass); font-size: 1.1rem; line-height: 1.1; }
+hgroup { display: flex; flex: 1; flex-wrap: wrap; align-items: baseline; gap: 0 0.75rem; padding-left: 0.25rem; }
+hgroup p { color: var(--chalk-dim); font-size: 0.75rem; }
+h2 { color: var(--brass); font-size: 1.1rem; line-height: 1.1; }
 
 ol {
   display: flex;
@@ -45,3 +47,12 @@ li small { order: 1; color: var(--muted-foreground); font-size: 0.75rem; }
 
 .message { display: grid; place-content: center; justify-items: center; gap: 0.6rem; text-align: center; }
 .message strong { font: 600 1.4rem var(--font-heading); }
+
+@media (prefers-reduced-motion: no-preference) {
+  ol { scroll-behavior: smooth; }
+}
+
+/* Part of a note shows at the edge, as a sign that there are more. */
+@media (width < 40rem) {
+  li { flex-basis: calc(100% / 5.5 - 7px); }
+}

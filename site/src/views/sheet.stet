@@ -1,10 +1,12 @@
 // The sheet of the tune that's being learned. It's drawn just above the finger keys.
 import icons { Icon }
+import page
 import ../rules/breath
 import ../rules/fingering { oddness, spoken }
 import ../rules/pitch { note_name }
 import ../rules/tunes { Arrangement, Step, Tune }
 import ../state/lesson
+import ../state/player
 import ./diagram { Diagram }
 import ./songbook { PreferenceSwitch }
 
@@ -13,6 +15,14 @@ const praise = "You played it!"
 pub fn open(tune: Tune) {
   lesson.open(tune)
   Window.focus("sheet")
+  Window.scroll("notes", 0, 0)
+  bring_into_view()
+}
+
+// The finger keys are beside the mouth on a wide screen, and between these two on a narrow one.
+fn bring_into_view() {
+  Window.scroll_into_view("mouth")
+  Window.scroll_into_view("sheet")
 }
 
 fn close(tune: Tune) {
@@ -43,9 +53,24 @@ pub view Sheet() {
 }
 
 view OpenSheet(tune: Tune, arrangement: Arrangement) {
+  // The note that has just been played goes to the left edge, which leaves room for those to come.
+  task follow_mark {
+    restart on lesson.mark, arrangement
+
+    await next_draw()
+    if lesson.mark == 0 { return Window.scroll("notes", 0, 0) }
+    if page.rect("#notes li") is some(first) and page.rect("#notes li:nth-child({lesson.mark})") is some(played) {
+      Window.scroll("notes", (played.x - first.x).to_int_clamped(), 0)
+    }
+
+    // Moving the pad under the pointer would change the breath.
+    await until player.pointer_breath is none
+    bring_into_view()
+  }
+
   <section id="sheet" aria-label="The sheet of {tune.title}" tabindex="-1">
     <header>
-      <h2>{tune.title}</h2>
+      <hgroup><h2>{tune.title}</h2><p>"Play the marked note. + is hard."</p></hgroup>
       <PreferenceSwitch/>
       <button class="small icon" aria-label="Close the sheet" on.click={close(tune)}>
         <Icon name={icons.x}/>
