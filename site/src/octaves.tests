@@ -1,7 +1,8 @@
 // The page shows what a hard breath gives, as well as a normal one.
 import test_tabs { BrowserTab, css, in_row, open_tab, wait }
 import ./steps {
-  card_for, charted, fingers_down, hard_part, heard, normal_part, open_pattern, silence, tally,
+  card_for, charted, fingers_down, hard_part, heard, move_hole, normal_part, open_pattern, silence,
+  tally,
 }
 
 with test_tabs
@@ -78,4 +79,12 @@ test "each row of the list speaks its fingering, and plays it at either breath" 
     tab.click(in_row(drawn, "{hard} covered: {spoken}, blown hard"))
     expect heard(tab).starts_with(hard) and fingers_down(tab) == fingers
   }
+}
+
+test "each hole shows how far a hard breath is from the octave of the note that it names" {
+  tab = open_pattern(:tin)
+  expect tab.texts(css(".hard-cents")) == ["−86¢", "−46¢", "−28¢", "−13¢", "−14¢", "−11¢"]
+  move_hole(tab, 3, 1537)
+  expect tab.texts(css("#hole-2 text")) == ["A5", "+7¢", "−23¢"]
+  expect tab.attribute(css("#hole-2"), "aria-description") == "−23¢ from its octave, blown hard"
 }

@@ -12,6 +12,12 @@ pub fn pitch_at(whistle: Whistle, index: Size) -> Pitch {
   pitch_of(whistle, fingering.plain(index, whistle.holes.size), :lower)
 }
 
+// How many cents sharp a hard breath is of the exact octave of the note that a hole is nearest to.
+pub fn octave_error(whistle: Whistle, index: Size) -> Int {
+  overblown = pitch_of(whistle, fingering.plain(index, whistle.holes.size), :upper)
+  cents_from(nearest_note(pitch_at(whistle, index)) + 12, overblown)
+}
+
 // The pitch that a new hole would be for, or none if it can't be drilled.
 pub fn foretell(whistle: Whistle, hole: Hole) -> Pitch? {
   var tried = copy whistle

@@ -36,8 +36,9 @@ pub fn note_name(note: Note) -> Text { "{letters[note.floor_mod(12)]}{note.floor
 pub fn name(pitch: Pitch) -> Text { note_name(nearest_note(pitch)) }
 
 // How far the pitch is from the nearest note, such as "+12¢".
-pub fn tuning(pitch: Pitch) -> Text {
-  cents = cents_from(nearest_note(pitch), pitch)
+pub fn tuning(pitch: Pitch) -> Text { in_cents(cents_from(nearest_note(pitch), pitch)) }
+
+pub fn in_cents(cents: Int) -> Text {
   sign = if cents > 0 { "+" } else if cents < 0 { "−" } else { "±" }
   "{sign}{cents.abs()}¢"
 }

@@ -13,6 +13,8 @@ text { text-anchor: middle; }
 .leader { fill: none; stroke: var(--chalk-dim); opacity: 0.55; }
 .note { fill: var(--chalk); font-size: 18px; font-weight: 600; }
 .cents { fill: var(--chalk-dim); font-size: 13px; }
+.hard-cents { fill: var(--brass); font-size: 13px; }
+.row-title { fill: var(--brass); font: italic 14px var(--font-heading); text-anchor: end; }
 
 .selected .opening { stroke: var(--air); stroke-opacity: 1; stroke-width: 3; }
 .selected .leader { stroke: var(--air); opacity: 1; }

@@ -7,9 +7,10 @@ import ./dragging
 import ./drawing { Scale, in_millimeters }
 import ./tube { Ruler, Tube }
 
-const height = 176.0
+const top = -16.0
+const bottom = 176.0
 const label_gap = 62.0
-const hint_width = 260.0
+const hint_width = 300.0
 
 // How far from the middle of the tube a click still drills it.
 const reach = 40.0
@@ -27,7 +28,7 @@ live label_xs =
 
 fn position_under(event: PointerEvent) -> Int? {
   zoom = drawing.width / event.width
-  if (event.y * zoom - tube.middle_y).abs() > reach { return none }
+  if (top + event.y * zoom - tube.middle_y).abs() > reach { return none }
   @scale.position_at(event.x * zoom)
 }
 
@@ -75,7 +76,7 @@ fn touch_span(holes: [whistle.Hole], index: Size) -> (F64, F64) {
 pub view Bench() {
   <svg
     id="bench"
-    viewBox="0 0 {drawing.width} {height}"
+    viewBox="0 {top} {drawing.width} {bottom - top}"
     role="group"
     aria-label="The whistle, from above"
     class.aiming={@aim is not none}
@@ -89,13 +90,17 @@ pub view Bench() {
     // The keyboard drills with the button above the bench.
     <rect
       role="presentation"
+      y={top}
       width={drawing.width}
-      height={height}
+      height={bottom - top}
       fill="transparent"
       on.click={drill(event)}
     />
     for index, hole in workshop.current.holes key index {
       <DrilledHole index={index} hole={hole}/>
+    }
+    if @label_xs.first() is some(first) {
+      <text class="row-title" aria-hidden="true" x={first - 26.0} y="38">"hard"</text>
     }
     // The hint makes way for a hole's label.
     if @label_xs.first() is some(first) and first > hint_width {
@@ -118,6 +123,7 @@ view DrilledHole(index: Size, hole: whistle.Hole) {
   if index >= workshop.current.holes.size { return }
 
   sounded = maker.pitch_at(workshop.current, index)
+  hard_cents = pitch.in_cents(maker.octave_error(workshop.current, index))
   (left, right) = touch_span(workshop.current.holes, index)
 
   <g
@@ -131,13 +137,15 @@ view DrilledHole(index: Size, hole: whistle.Hole) {
     aria-valuemax={@scale.length}
     aria-valuenow={hole.position}
     aria-valuetext="{in_millimeters(2 * hole.radius)} wide at {in_millimeters(hole.position)}, {pitch.describe(sounded)}"
+    aria-description="{hard_cents} from its octave, blown hard"
     on.keydown={nudge(index, event)}
     on.pointerdown={dragging.take_hold(index, event)}
     on.pointermove={}
   >
     <path class="leader" d="M {label_x} 44 L {x} 58 V {tube.middle_y - radius}"/>
-    <text class="note" x={label_x} y="22">{pitch.name(sounded)}</text>
-    <text class="cents" x={label_x} y="38">{pitch.tuning(sounded)}</text>
+    <text class="note" x={label_x} y="6">{pitch.name(sounded)}</text>
+    <text class="cents" x={label_x} y="22">{pitch.tuning(sounded)}</text>
+    <text class="hard-cents" x={label_x} y="38">{hard_cents}</text>
     <ellipse
       class="grip"
       cx={x}
