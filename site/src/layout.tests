@@ -69,3 +69,29 @@ test "a note that's played from further down the page brings the sheet back" {
   play(tab, "xxxxoo", 300ms)
   expect_ready_to_play(tab, 390)
 }
+
+// The holes are as close as they can be, by the mouthpiece and then by the foot.
+const crowded: List<Text> = [
+  "4000_615-15_665-15_715-15_765-15_815-15_865-15_915-15",
+  "4000_3665-15_3715-15_3765-15_3815-15_3865-15_3915-15_3965-15",
+]
+
+fn expect_apart_on_stage(tab: BrowserTab, boxes: [BoundingBox]) {
+  stage = tab.bounding_box(css(".workbench"))
+  for i, box in boxes {
+    wider = BoundingBox { ..box, x: box.x - 2.0, width: box.width + 4.0 }
+    expect is_inside(box, stage) and not boxes[..i].any(other => other.overlaps(wider))
+  }
+}
+
+test "the bench's labels can be read on any screen, however crowded the holes are" {
+  set_time_limit(120s)
+  tab = open_tab("/?whistle={crowded[each(0, 1)]}")
+  for width in [390, 700, 1280] {
+    tab.resize(width, 800)
+    expect tab.texts(css(".hole text")).size == 7 * 3
+    labels = tab.bounding_boxes(css("#bench text"))
+    expect labels.all(box => box.height >= 12.0)
+    expect_apart_on_stage(tab, labels)
+  }
+}

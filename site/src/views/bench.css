@@ -1,4 +1,4 @@
-svg { display: block; width: 100%; user-select: none; touch-action: none; }
+svg { display: block; width: 100%; overflow: visible; user-select: none; touch-action: none; }
 svg.aiming { cursor: crosshair; }
 text { text-anchor: middle; }
 
@@ -32,6 +32,6 @@ text { text-anchor: middle; }
 
 @media (width < 40rem) {
   .invitation { font-size: 36px; }
-  .note { font-size: 27px; translate: 0 14px; }
-  .cents, .hint { display: none; }
+  .note { font-size: 16px; }
+  .hint { display: none; }
 }

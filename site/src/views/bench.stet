@@ -5,11 +5,16 @@ import ../rules/whistle
 import ../state/workshop
 import ./dragging
 import ./drawing { Scale, in_millimeters }
+import ./lettering { Magnified }
 import ./tube { Ruler, Tube }
 
-const top = -16.0
-const bottom = 176.0
+// The labels stand on this line.
+const labels_y = 58.0
+
+// These are as they'd be with no zoom.
+const label_height = 74.0
 const label_gap = 62.0
+const row_title_width = 34.0
 const hint_width = 300.0
 
 // How far from the middle of the tube a click still drills it.
@@ -23,12 +28,19 @@ var aim: Int? = none
 
 live scale = Scale { length: workshop.current.length }
 
-live label_xs =
-  drawing.spread(workshop.current.holes.map(hole => @scale.x_of(hole.position)), label_gap)
+live top = labels_y - label_height * lettering.zoom
+live height = 158.0 + 18.0 * lettering.zoom - @top
+live label_xs = place_labels(workshop.current.holes.map(hole => @scale.x_of(hole.position)))
+
+fn place_labels(hole_xs: [F64]) -> List<F64> {
+  from = row_title_width * lettering.zoom
+  gap = min(label_gap * lettering.zoom, (drawing.width - from) / F64(whistle.max_holes))
+  drawing.spread(hole_xs, gap, from: from)
+}
 
 fn position_under(event: PointerEvent) -> Int? {
   zoom = drawing.width / event.width
-  if (top + event.y * zoom - tube.middle_y).abs() > reach { return none }
+  if (@top + event.y * zoom - tube.middle_y).abs() > reach { return none }
   @scale.position_at(event.x * zoom)
 }
 
@@ -76,7 +88,7 @@ fn touch_span(holes: [whistle.Hole], index: Size) -> (F64, F64) {
 pub view Bench() {
   <svg
     id="bench"
-    viewBox="0 {top} {drawing.width} {bottom - top}"
+    viewBox="0 {@top} {drawing.width} {@height}"
     role="group"
     aria-label="The whistle, from above"
     class.aiming={@aim is not none}
@@ -90,9 +102,9 @@ pub view Bench() {
     // The keyboard drills with the button above the bench.
     <rect
       role="presentation"
-      y={top}
+      y={@top}
       width={drawing.width}
-      height={bottom - top}
+      height={@height}
       fill="transparent"
       on.click={drill(event)}
     />
@@ -100,12 +112,16 @@ pub view Bench() {
       <DrilledHole index={index} hole={hole}/>
     }
     if @label_xs.first() is some(first) {
-      <text class="row-title" aria-hidden="true" x={first - 26.0} y="38">"hard"</text>
+      <Magnified x={first} y={labels_y}>
+        <text class="row-title" aria-hidden="true" x="-26" y="-20">"hard"</text>
+      </Magnified>
     }
     // The hint makes way for a hole's label.
-    if @label_xs.first() is some(first) and first > hint_width {
-      <text class="hint" x={drawing.beak_x} y="20">"Drag a hole sideways to move it,"</text>
-      <text class="hint" x={drawing.beak_x} y="39">"or up to widen it."</text>
+    if @label_xs.first() is some(first) and first > hint_width * lettering.zoom {
+      <Magnified x={drawing.beak_x} y={labels_y}>
+        <text class="hint" y="-38">"Drag a hole sideways to move it,"</text>
+        <text class="hint" y="-19">"or up to widen it."</text>
+      </Magnified>
     }
     if @aim is some(position) {
       <Preview position={position}/>
@@ -142,10 +158,12 @@ view DrilledHole(index: Size, hole: whistle.Hole) {
     on.pointerdown={dragging.take_hold(index, event)}
     on.pointermove={}
   >
-    <path class="leader" d="M {label_x} 44 L {x} 58 V {tube.middle_y - radius}"/>
-    <text class="note" x={label_x} y="6">{pitch.name(sounded)}</text>
-    <text class="cents" x={label_x} y="22">{pitch.tuning(sounded)}</text>
-    <text class="hard-cents" x={label_x} y="38">{hard_cents}</text>
+    <path class="leader" d="M {label_x} {labels_y - 14.0 * lettering.zoom} L {x} {labels_y} V {tube.middle_y - radius}"/>
+    <Magnified x={label_x} y={labels_y}>
+      <text class="note" y="-53">{pitch.name(sounded)}</text>
+      <text class="cents" y="-36">{pitch.tuning(sounded)}</text>
+      <text class="hard-cents" y="-20">{hard_cents}</text>
+    </Magnified>
     <ellipse
       class="grip"
       cx={x}

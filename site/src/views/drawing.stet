@@ -20,14 +20,15 @@ pub fn Scale.position_at(self, x: F64) -> Int {
 
 pub fn in_millimeters(tenths: Int) -> Text { "{(F64(tenths) / 10.0).to_fixed(1)} mm" }
 
-// Moves crowded labels apart, keeping them in order and inside the picture.
-pub fn spread(wanted: [F64], gap: F64) -> List<F64> {
+// Moves crowded labels apart, keeping them in order, inside the picture and right of `from`.
+pub fn spread(wanted: [F64], gap: F64, from: F64 = 0.0) -> List<F64> {
   var rightward: List<F64> = wanted, leftward: List<F64> = wanted
   for i in 1..wanted.size { rightward[i] = max(rightward[i], rightward[i - 1] + gap) }
 
   for i in reverse 1..wanted.size { leftward[i - 1] = min(leftward[i - 1], leftward[i] - gap) }
 
   List.filled_by(wanted.size, i => {
-    min((leftward[i] + rightward[i]) / 2.0, width - gap * (F64(wanted.size - i) - 0.5))
+    x = max((leftward[i] + rightward[i]) / 2.0, from + gap * (F64(i) + 0.5))
+    min(x, width - gap * (F64(wanted.size - i) - 0.5))
   })
 }

@@ -4,7 +4,3 @@
 
 .ruler line { stroke: var(--chalk-dim); opacity: 0.6; }
 .ruler text { fill: var(--chalk-dim); font-size: 12px; text-anchor: middle; }
-
-@media (width < 40rem) {
-  .ruler text { font-size: 22px; translate: 0 6px; }
-}

@@ -1,6 +1,7 @@
 // The parts of the view from above that only depend on the tube's length.
 import ../rules/whistle { bore_radius, head_length }
 import ./drawing { Scale, beak_x, foot_x, window_x }
+import ./lettering { Magnified }
 
 pub const middle_y = 96.0
 
@@ -60,9 +61,11 @@ pub view Ruler(scale: Scale) {
       is_numbered = position % 500 == 0
       <line x1={x} x2={x} y1={ruler_y} y2={ruler_y + (if is_numbered { 10.0 } else { 5.0 })}/>
       if is_numbered {
-        <text x={x} y={ruler_y + 24.0}>
-          if position == 0 { "0 mm" } else { "{position / 10}" }
-        </text>
+        <Magnified x={x} y={ruler_y + 10.0}>
+          <text y="14">
+            if position == 0 { "0 mm" } else { "{position / 10}" }
+          </text>
+        </Magnified>
       }
     }
   </g>
