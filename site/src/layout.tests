@@ -95,3 +95,21 @@ test "the bench's labels can be read on any screen, however crowded the holes ar
     expect_apart_on_stage(tab, labels)
   }
 }
+
+test "the finger caps never touch, and each pad covers just its own hole" {
+  set_time_limit(120s)
+  tab = open_tab("/?whistle={crowded[each(0, 1)]}")
+  for key in ["s", "d", "k"] { tab.key_down(key) }
+
+  for width in [390, 700, 1280] {
+    tab.resize(width, 800)
+    expect tab.bounding_boxes(css(".tip text")).count(box => box.height >= 12.0) == 7
+    expect_apart_on_stage(tab, tab.bounding_boxes(css(".tip rect, #cutaway .title")))
+    pads = tab.bounding_boxes(css(".pad"))
+    covered = tab.bounding_boxes(css(".opening")).map(hole => {
+      pads.any(pad => pad.overlaps(BoundingBox { ..hole, y: pad.y }))
+    })
+
+    expect covered == [true, true, false, false, true, false, false]
+  }
+}

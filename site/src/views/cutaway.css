@@ -14,7 +14,11 @@ svg.upper { --air: #ffd98a; --period: 0.35s; }
 .blowing .wave { stroke-opacity: 1; }
 .blowing .jet { opacity: 0.8; }
 
-.tip { translate: 0 -24px; transition: translate 0.06s; }
+.stem { stroke: var(--finger); stroke-opacity: 0.35; stroke-linecap: round; vector-effect: non-scaling-stroke; }
+.down .stem { stroke-opacity: 1; stroke-width: 2.5; }
+.pad { fill: var(--finger); }
+
+.tip { translate: 0 -7px; transition: translate 0.06s; }
 .tip rect { fill: #ffffff14; stroke: var(--finger); stroke-opacity: 0.6; }
 .tip text { fill: var(--finger); font-size: 15px; font-weight: 700; text-anchor: middle; }
 .down .tip { translate: 0 0; }
@@ -28,7 +32,3 @@ svg.upper { --air: #ffd98a; --period: 0.35s; }
 
 @keyframes swing { to { transform: scaleY(-1); } }
 @keyframes stream { to { stroke-dashoffset: -48; } }
-
-@media (width < 40rem) {
-  .title, .tip text { font-size: 24px; }
-}

@@ -6,9 +6,10 @@ import ../state/player
 import ../state/workshop
 import ./drawing { Scale, beak_x, foot_x, window_x }
 import ./keys
+import ./lettering { Magnified }
 
 // The bore is drawn wider than it is, to give the wave room.
-const height = 150.0
+const bottom = 150.0
 const roof_y = 58.0
 const floor_y = 142.0
 const middle_y = (roof_y + floor_y) / 2.0
@@ -16,7 +17,15 @@ const wave_height = 37.0
 const wave_points = 120
 const window_width = 20.0
 
+// These are as they'd be with no zoom.
+const finger_height = 52.0
+const cap_gap = 27.0
+const title_width = 105.0
+
 live scale = Scale { length: workshop.current.length }
+live top = roof_y - finger_height * lettering.zoom
+live hole_xs = workshop.current.holes.map(hole => @scale.x_of(hole.position))
+live cap_xs = drawing.spread(@hole_xs, cap_gap * lettering.zoom)
 live register = player.tone?.register else :lower
 live outline = trace(acoustics.wave_of(workshop.current, player.fingers, @register), @scale)
 
@@ -45,7 +54,7 @@ fn roof(holes: [Hole], drawn: Scale) -> Text {
 pub view Cutaway() {
   <svg
     id="cutaway"
-    viewBox="0 0 {drawing.width} {height}"
+    viewBox="0 {@top} {drawing.width} {bottom - @top}"
     role="img"
     aria-label="The pressure wave inside the whistle"
     class.blowing={player.tone is not none}
@@ -59,7 +68,13 @@ pub view Cutaway() {
     />
     <Mouthpiece/>
     for index, hole in workshop.current.holes key index { <Finger index={index} hole={hole}/> }
-    <text class="title" x={beak_x} y="38">"The pressure wave inside"</text>
+    // The title makes way for a finger.
+    if @cap_xs.all(x => x > title_width * lettering.zoom) {
+      <Magnified x={beak_x} y={38.0}>
+        <text class="title" y="-17">"The pressure"</text>
+        <text class="title">"wave inside"</text>
+      </Magnified>
+    }
   </svg>
 }
 
@@ -95,21 +110,25 @@ view Mouthpiece() {
   <path class="jet" d="M 0 {roof_y + 7.5} H {window_x} q 16 0 34 -24"/>
 }
 
+// A cap moves aside if it's crowded, so a line joins it to the pad that covers its hole.
 view Finger(index: Size, hole: Hole) {
   is_down = player.fingers.get(index) == true
-  half = max(@scale.size_of(hole.radius) + 3.0, 11.0)
+  x = @scale.x_of(hole.position)
+  cap_x = (@cap_xs.get(index) else x) - x
+  half = @scale.size_of(hole.radius + whistle.min_gap / 3)
 
-  <g
-    class="finger"
-    class.down={is_down}
-    transform="translate({@scale.x_of(hole.position)} {roof_y})"
-  >
-    if not is_down {
+  <g class="finger" class.down={is_down} transform="translate({x} {roof_y})">
+    <line class="stem" x1={cap_x} y1={-18.0 * lettering.zoom} y2="-5"/>
+    if is_down {
+      <rect class="pad" x={-half} y="-8" width={2.0 * half} height="11" rx="3"/>
+    } else {
       <path class="jet" d="M -3 8 q 0 -14 -12 -24 M 3 8 q 0 -14 12 -24"/>
     }
-    <g class="tip">
-      <rect x={-half} y="-31" width={2.0 * half} height="32" rx="13"/>
-      <text y="-10">{keys.caps[index]}</text>
-    </g>
+    <Magnified x={cap_x} y={0.0}>
+      <g class="tip">
+        <rect x="-11" y="-43" width="22" height="26" rx="11"/>
+        <text y="-25">{keys.caps[index]}</text>
+      </g>
+    </Magnified>
   </g>
 }
