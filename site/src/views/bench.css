@@ -10,7 +10,7 @@ text { text-anchor: middle; }
 .grip, .touch { fill: transparent; }
 .touch { display: none; }
 .opening { fill: #120d05; stroke: #fdf0bd; stroke-opacity: 0.55; stroke-width: 1.2; }
-.leader { fill: none; stroke: var(--chalk-dim); opacity: 0.55; }
+.leader { fill: none; stroke: var(--chalk-dim); opacity: 0.55; vector-effect: non-scaling-stroke; }
 .note { fill: var(--chalk); font-size: 18px; font-weight: 600; }
 .cents { fill: var(--chalk-dim); font-size: 13px; }
 .hard-cents { fill: var(--brass); font-size: 13px; }

@@ -11,10 +11,12 @@
 
 header { display: flex; align-items: center; gap: 0.5rem; }
 hgroup { display: flex; flex: 1; flex-wrap: wrap; align-items: baseline; gap: 0 0.75rem; padding-left: 0.25rem; }
-hgroup p { color: var(--chalk-dim); font-size: 0.75rem; }
+hgroup p { color: var(--chalk-dim); font-size: 0.75rem; line-height: 1.25; }
 h2 { color: var(--brass); font-size: 1.1rem; line-height: 1.1; }
 
+/* Part of a note shows at the edge, as a sign that there are more. */
 ol {
+  --notes-in-view: 16.5;
   display: flex;
   gap: 7px;
   margin: 0;
@@ -28,7 +30,7 @@ ol {
 li {
   --ink: var(--primary-text);
   display: flex;
-  flex: 0 0 3.1rem;
+  flex: 0 0 max(3.1rem, 100% / var(--notes-in-view) - 7px);
   flex-direction: column;
   align-items: center;
   justify-content: space-evenly;
@@ -40,7 +42,7 @@ li {
 }
 
 li.odd { --ink: var(--odd); }
-li.played { opacity: 0.4; }
+li.played { opacity: 0.6; }
 li[aria-current="true"] { background: light-dark(#ffeeb8, #4b4326); box-shadow: 0 0 0 2px var(--slate-deep), 0 0 0 5px var(--brass); }
 li strong { font: 600 1rem / 1.2 var(--font-heading); }
 li small { order: 1; color: var(--muted-foreground); font-size: 0.75rem; }
@@ -52,7 +54,6 @@ li small { order: 1; color: var(--muted-foreground); font-size: 0.75rem; }
   ol { scroll-behavior: smooth; }
 }
 
-/* Part of a note shows at the edge, as a sign that there are more. */
 @media (width < 40rem) {
-  li { flex-basis: calc(100% / 5.5 - 7px); }
+  ol { --notes-in-view: 5.5; }
 }

@@ -70,7 +70,7 @@ view OpenSheet(tune: Tune, arrangement: Arrangement) {
 
   <section id="sheet" aria-label="The sheet of {tune.title}" tabindex="-1">
     <header>
-      <hgroup><h2>{tune.title}</h2><p>"Play the marked note. + is hard."</p></hgroup>
+      <hgroup><h2>{tune.title}</h2><p>"Play the marked note."</p><p>"+ means blow hard."</p></hgroup>
       <PreferenceSwitch/>
       <button class="small icon" aria-label="Close the sheet" on.click={close(tune)}>
         <Icon name={icons.x}/>
