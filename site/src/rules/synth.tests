@@ -1,3 +1,4 @@
+import ./acoustics { Register }
 import ./chart
 import ./breath { Breath }
 import ./samples { Plan, fingers, from_bits, tin_whistle }
@@ -36,10 +37,11 @@ test "the sound of each charted fingering measures as the pitch that's shown" {
   set_time_limit(120s)
   sample_rate = each(44_100.0, 48_000.0)
   var synth = Synth(sample_rate)
-  for entry in chart.entries(chart.try_every_fingering(tin_whistle()), 25) {
+  register = each(Register.lower, Register.upper)
+  for entry in chart.entries(chart.try_every_fingering(tin_whistle()), register, 25) {
     trial = entry.trial else continue
-    tone = breath.blow(tin_whistle(), trial.fingering, breath.normal)
-    expect measure_pitch(edit synth, tone) == trial.pitch
+    tone = breath.blow(tin_whistle(), trial.fingering, breath.for_register(register))
+    expect measure_pitch(edit synth, tone) == trial.pitch_in(register)
   }
 }
 
