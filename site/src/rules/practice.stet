@@ -16,15 +16,16 @@ pub type Practice { notes: List<Note>, tolerance: Tolerance, pub readonly mark: 
   claim if @hold is :since(_) { @mark < @notes.size }
 
 pub fn Practice.new(take notes: List<Note>, tolerance: Tolerance) -> Practice {
+  claim result.notes == notes and result.tolerance == tolerance
   claim result.mark == 0 and result.hold == :not_yet
 
   Practice { notes, tolerance, mark: 0, hold: :not_yet }
 }
 
-// When the mark will move on, if nothing changes.
-pub fn Practice.due(self) -> MonotonicTime? {
+// How much longer the marked note has to be held, if it's being held.
+pub fn Practice.time_left(self, now: MonotonicTime) -> Duration? {
   :since(start) = @hold else return none
-  start + hold_time
+  hold_time - (now - start)
 }
 
 // Takes the last effort to have gone on until now, when this one begins.
@@ -50,7 +51,7 @@ pub fn Practice.hear(edit self, effort: Effort, now: MonotonicTime) {
   claim (@hold == :left_over)
     == ((is_repeated or old @hold == :left_over) and (is_close or effort == :helped))
 
-  if @due() is some(due) and now >= due {
+  if @time_left(now) is some(time) and time <= 0ms {
     @mark += 1
     @hold = if @notes.get(@mark) == @notes[@mark - 1] { :left_over } else { :not_yet }
   }

@@ -44,7 +44,6 @@ action listen() {
   loop {
     now = Clock.monotonic()
     @progress.hear(player.effort, now)
-    due = @progress.due() else return
-    await sleep(due - now)
+    await sleep(@progress.time_left(now) else return)
   }
 }
