@@ -48,7 +48,9 @@ view Page() {
   >
     <Masthead/>
     <div class="stage dark">
-      <section class="workbench" aria-label="Workbench"><Tools/><Bench/><Cutaway/><Sheet/><Keys/></section>
+      <section class="workbench" aria-label="Workbench">
+        <Tools/><Bench/><Cutaway/><Sheet/><Keys/>
+      </section>
       <Mouth/>
     </div>
     <ChartView/>

@@ -158,7 +158,10 @@ view DrilledHole(index: Size, hole: whistle.Hole) {
     on.pointerdown={dragging.take_hold(index, event)}
     on.pointermove={}
   >
-    <path class="leader" d="M {label_x} {labels_y - 14.0 * lettering.zoom} L {x} {labels_y} V {tube.middle_y - radius}"/>
+    <path
+      class="leader"
+      d="M {label_x} {labels_y - 14.0 * lettering.zoom} L {x} {labels_y} V {tube.middle_y - radius}"
+    />
     <Magnified x={label_x} y={labels_y}>
       <text class="note" y="-53">{pitch.name(sounded)}</text>
       <text class="cents" y="-36">{pitch.tuning(sounded)}</text>

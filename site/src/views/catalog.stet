@@ -74,12 +74,20 @@ view Listing() {
     <data_table.Table table={@table} label="Fingerings">
       view cell(row, field) {
         match field {
-          "holes" => <button class="small holes" aria-label={spoken(row.fingering())} on.click={player.puff(row.fingering(), :lower)}>
+          "holes" => <button
+            class="small holes"
+            aria-label={spoken(row.fingering())}
+            on.click={player.puff(row.fingering(), :lower)}
+          >
             if row.holes.is_empty() { "No holes" } else { {row.holes} }
           </button>
           "cents" => "{pitch.tuning(row.pitch)}"
           "pitch" => "{pitch.in_hertz(row.pitch)}"
-          "overblown" => <button class="small overblown" aria-label="{pitch.describe(row.overblown)} {spoken(row.fingering(), is_hard: true)}" on.click={player.puff(row.fingering(), :upper)}>
+          "overblown" => <button
+            class="small overblown"
+            aria-label="{pitch.describe(row.overblown)} {spoken(row.fingering(), is_hard: true)}"
+            on.click={player.puff(row.fingering(), :upper)}
+          >
             {pitch.describe(row.overblown)}
           </button>
           else => "{@table.cell_text(row, field)}"
@@ -87,6 +95,8 @@ view Listing() {
       }
     </data_table.Table>
     <data_table.Footer table={@table}/>
-    <small class="muted">"Click a pitch under Blown hard to hear it. The other columns are for normal breath."</small>
+    <small class="muted">
+      "Click a pitch under Blown hard to hear it. The other columns are for normal breath."
+    </small>
   </div>
 }

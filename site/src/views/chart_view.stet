@@ -14,7 +14,8 @@ const blanks_per_cell = 6
 var opened: (Register, Note)? = none
 
 live has_emptied = @opened is some((register, note))
-  and not workshop.entries(register).any(entry => entry.note == note and not entry.others.is_empty())
+  and not workshop.entries(register)
+    .any(entry => entry.note == note and not entry.others.is_empty())
 
 task close_empty_list {
   run while @has_emptied
@@ -115,7 +116,9 @@ view More(entry: Entry, register: Register) {
 
 view Others(entry: Entry, register: Register) {
   <li class="others">
-    <p id="others-title">"Other fingerings for {card_name(entry.note, register)}, least odd first"</p>
+    <p id="others-title">
+      "Other fingerings for {card_name(entry.note, register)}, least odd first"
+    </p>
     <ol class="cards" aria-labelledby="others-title">
       for trial in entry.others key fingering.spelled(trial.fingering) {
         <li><Card trial={trial} register={register}/></li>

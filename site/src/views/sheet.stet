@@ -59,7 +59,8 @@ view OpenSheet(tune: Tune, arrangement: Arrangement) {
 
     await next_draw()
     if lesson.mark == 0 { return Window.scroll("notes", 0, 0) }
-    if page.rect("#notes li") is some(first) and page.rect("#notes li:nth-child({lesson.mark})") is some(played) {
+    if page.rect("#notes li") is some(first)
+        and page.rect("#notes li:nth-child({lesson.mark})") is some(played) {
       Window.scroll("notes", (played.x - first.x).to_int_clamped(), 0)
     }
 
@@ -70,7 +71,9 @@ view OpenSheet(tune: Tune, arrangement: Arrangement) {
 
   <section id="sheet" aria-label="The sheet of {tune.title}" tabindex="-1">
     <header>
-      <hgroup><h2>{tune.title}</h2><p>"Play the marked note."</p><p>"+ means blow hard."</p></hgroup>
+      <hgroup>
+        <h2>{tune.title}</h2><p>"Play the marked note."</p><p>"+ means blow hard."</p>
+      </hgroup>
       <PreferenceSwitch/>
       <button class="small icon" aria-label="Close the sheet" on.click={close(tune)}>
         <Icon name={icons.x}/>
@@ -79,7 +82,9 @@ view OpenSheet(tune: Tune, arrangement: Arrangement) {
     match arrangement {
       :playable(steps) if lesson.mark == steps.size => <div class="message">
         <strong>{praise}</strong>
-        <button class="small" on.click={open(tune)}><Icon name={icons.rotate_ccw}/>"Start again"</button>
+        <button class="small" on.click={open(tune)}>
+          <Icon name={icons.rotate_ccw}/>"Start again"
+        </button>
       </div>
       :playable(steps) => <ol id="notes" aria-label="Notes">
         for index, step in steps key index { <SheetNote index={index} step={step}/> }
@@ -95,7 +100,11 @@ view OpenSheet(tune: Tune, arrangement: Arrangement) {
 view SheetNote(index: Size, step: Step) {
   is_hard = step.grip.breath == breath.hard
 
-  <li class.odd={oddness(step.grip.fingering) > 0} class.played={index < lesson.mark} aria-current={index == lesson.mark}>
+  <li
+    class.odd={oddness(step.grip.fingering) > 0}
+    class.played={index < lesson.mark}
+    aria-current={index == lesson.mark}
+  >
     <strong>
       {note_name(step.note)}
       if is_hard { <span aria-hidden="true">"+"</span> }

@@ -6,7 +6,8 @@ import ../state/player
 import ../state/repertoire
 import ./sheet
 
-live playable_count = repertoire.arrangements.count(((_, arrangement)) => arrangement is :playable(_))
+live playable_count =
+  repertoire.arrangements.count(((_, arrangement)) => arrangement is :playable(_))
 
 pub fn needs(notes: [Note]) -> Text { "Needs {notes.map(note => note_name(note)).join(", ")}" }
 
@@ -30,7 +31,11 @@ pub view Songbook() {
 pub view PreferenceSwitch() {
   <div class="segmented" role="group" aria-label="Fingerings for tunes">
     for preference in Preference.all {
-      <button class="small" aria-pressed={preference == repertoire.preference} on.click={repertoire.prefer(preference)}>
+      <button
+        class="small"
+        aria-pressed={preference == repertoire.preference}
+        on.click={repertoire.prefer(preference)}
+      >
         {preference.label}
       </button>
     }
@@ -46,7 +51,9 @@ view Song(tune: Tune, arrangement: Arrangement) {
       <button
         class="song plain"
         aria-pressed={is_playing}
-        on.click={if is_playing { player.stop_performing() } else { player.start_tune(tune, steps) }}
+        on.click={
+          if is_playing { player.stop_performing() } else { player.start_tune(tune, steps) }
+        }
       >
         <Icon name={if is_playing { icons.square } else { icons.play }}/>
         <strong>{tune.title}</strong>
@@ -55,7 +62,12 @@ view Song(tune: Tune, arrangement: Arrangement) {
           if is_playing { "Stop" } else { "Hear it" }
         </small>
       </button>
-      <button id="tune-{tune.name}" class="learn plain" aria-label="Learn it: {tune.title}" on.click={sheet.open(tune)}>
+      <button
+        id="tune-{tune.name}"
+        class="learn plain"
+        aria-label="Learn it: {tune.title}"
+        on.click={sheet.open(tune)}
+      >
         "Learn it"
       </button>
     }
