@@ -89,6 +89,10 @@ pub fn entries(trials: [Trial], register: Register, tolerance: Tolerance) -> Lis
     entry.trial == closest(trials, entry.note, register, tolerance)
   }
 
+  claim every entry in result {
+    identical(entry, entry_for(trials, entry.note, register, tolerance))
+  }
+
   claim every i, entry in result { entry.note == result[0].note + i }
   claim every trial in trials {
     not result.is_empty()
@@ -110,9 +114,28 @@ pub fn entries(trials: [Trial], register: Register, tolerance: Tolerance) -> Lis
 }
 
 fn entry_for(trials: [Trial], note: Note, register: Register, tolerance: Tolerance) -> Entry {
+  claim every other in result.others {
+    trials.has(other)
+      and other.fingering != result.trial?.fingering
+      and miss(other, note, register) <= tolerance
+  }
+
+  claim every tried in trials {
+    if miss(tried, note, register) <= tolerance { result.offers(tried.fingering) }
+  }
+
+  claim every way: Fingering {
+    result.others.count(it => it.fingering == way) <= trials.count(it => it.fingering == way)
+  }
+
   trial = closest(trials, note, register, tolerance)
-  others = close_enough(trials, note, register, tolerance).filter(other => other != trial)
+  others = close_enough(trials, note, register, tolerance)
+    .filter(other => other.fingering != trial?.fingering)
   Entry { note, trial, others }
+}
+
+spec fn Entry.offers(self, way: Fingering) -> Bool {
+  @trial?.fingering == way or any other in @others { other.fingering == way }
 }
 
 // These are the chart's promises in a player's terms. They go by what's heard when any fingering at
@@ -212,16 +235,30 @@ pub proof fn each_way_is_offered_once(
 ) {
   require way.size == whistle.holes.size
 
-  spec cards = entries(try_every_fingering(whistle), register, tolerance)
-  spec heard = breath.blow(whistle, way, breath.for_register(register)).pitch
+  spec heard = pitch_of(whistle, way, register)
 
-  claim every entry in cards {
-    on_card = if entry.trial?.fingering == way { 1 } else { 0 }
-    wanted = if (heard - 100 * entry.note).abs() <= tolerance { 1 } else { 0 }
-    on_card + entry.others.count(other => other.fingering == way) == wanted
+  claim if try_every_fingering(whistle) returns trials {
+    trials.count(it => it.fingering == way) == 1
+      and any tried in trials { tried.fingering == way and tried.pitch_in(register) == heard }
+  }
+
+  claim if try_every_fingering(whistle) returns trials
+      and entries(trials, register, tolerance) returns cards {
+    every entry in cards {
+      ((heard - 100 * entry.note).abs() <= tolerance) == entry.offers(way)
+    }
+  }
+
+  claim if try_every_fingering(whistle) returns trials
+      and entries(trials, register, tolerance) returns cards {
+    every entry in cards {
+      entry.others.count(it => it.fingering == way) <= 1
+        and every other in entry.others { other.fingering != entry.trial?.fingering }
+    }
   }
 }
 
+// Each of a card's others plays the pitch that it shows, and has the card's name.
 pub proof fn others_tell_the_truth(whistle: Whistle, register: Register, tolerance: Tolerance) {
   claim every entry in entries(try_every_fingering(whistle), register, tolerance) {
     every shown in entry.others {

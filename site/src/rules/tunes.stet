@@ -4,6 +4,7 @@ import ./breath { Breath }
 import ./chart { Tolerance, Trial, close_enough, closest }
 import ./fingering { Fingering, oddness }
 import ./pitch { Note, nearest_note }
+import ./whistle { Whistle }
 
 // In a score, a small letter is an octave above a capital, # sharpens, and a digit counts beats.
 // The tunes are in order of how much they ask of a whistle.
@@ -41,20 +42,19 @@ pub fn Compass.new(trials: [Trial], tolerance: Tolerance, preference: Preference
   // Each grip is a fingering that was tried, with a breath at which it's close enough to its note.
   claim every note, grip in result.grips { sounds(trials, grip, note, tolerance) }
 
-  // No note that a fingering is close enough to is left out, at either breath.
+  // It has just the notes that a fingering is close enough to, whatever the preference.
   claim every note: Note {
-    if any trial in trials {
-      (trial.pitch - 100 * note).abs() <= tolerance
-        or (trial.overblown - 100 * note).abs() <= tolerance
-    } {
-      result.grips.has(note)
-    }
+    result.grips.has(note) == is_in_reach(trials, note, tolerance)
   }
 
   lower = trials.map(trial => nearest_note(trial.pitch))
   reached = lower + trials.map(trial => nearest_note(trial.overblown))
   var grips = Map<Note, Grip>()
   for note in (reached.min() else 0)..=(reached.max() else 0) {
+    invariant every passed: Note {
+      if passed < note and is_in_reach(trials, passed, tolerance) { grips.has(passed) }
+    }
+
     found = match preference {
       :closest => closest_grip(trials, note, tolerance)
       :easiest => easiest_grip(trials, note, tolerance)
@@ -73,6 +73,7 @@ fn closest_grip(trials: [Trial], note: Note, tolerance: Tolerance) -> Grip? {
 }
 
 fn easiest_grip(trials: [Trial], note: Note, tolerance: Tolerance) -> Grip? {
+  claim (result is not none) == is_in_reach(trials, note, tolerance)
   claim if result is some(best) { sounds(trials, best, note, tolerance) }
 
   // No way to sound the note is less odd, and a hard breath is taken only to be less odd.
@@ -90,6 +91,13 @@ fn easiest_grip(trials: [Trial], note: Note, tolerance: Tolerance) -> Grip? {
 
 fn grip_of(trial: Trial, register: Register) -> Grip {
   Grip { fingering: trial.fingering, breath: breath.for_register(register) }
+}
+
+spec fn is_in_reach(trials: [Trial], note: Note, tolerance: Tolerance) -> Bool {
+  any trial in trials {
+    (trial.pitch - 100 * note).abs() <= tolerance
+      or (trial.overblown - 100 * note).abs() <= tolerance
+  }
 }
 
 spec fn sounds(trials: [Trial], grip: Grip, note: Note, tolerance: Tolerance) -> Bool {
@@ -110,6 +118,10 @@ pub fn Compass.arrange(self, tune: Tune) -> Arrangement {
     }
   }
 
+  claim if result is :playable(steps) {
+    every step in steps { @grips.get(step.note) == step.grip }
+  }
+
   written = tune.written()
   needed = written.map(note => note.semitones)
   bottom = needed.min() else 0
@@ -125,6 +137,25 @@ pub fn Compass.arrange(self, tune: Tune) -> Arrangement {
     beats: note.beats,
     time: tune.beat * note.beats,
   }))
+}
+
+// A sheet's fingering, blown as it says, is close enough to the note that it names.
+pub proof fn sheet_tells_the_truth(
+  whistle: Whistle,
+  tolerance: Tolerance,
+  preference: Preference,
+  tune: Tune,
+) {
+  claim if chart.try_every_fingering(whistle) returns trials
+      and Compass.new(trials, tolerance, preference) returns compass
+      and compass.arrange(tune) returns arrangement
+      and arrangement is :playable(steps) {
+    every step in steps {
+      if breath.blow(whistle, step.grip.fingering, step.grip.breath) returns heard {
+        (heard.pitch - 100 * step.note).abs() <= tolerance
+      }
+    }
+  }
 }
 
 fn Compass.lacking(self, needed: [Int], shift: Int) -> List<Note> {
