@@ -177,3 +177,22 @@ pub fn Whistle.cut(edit self, length: Int) {
   needed = if @holes.last() is some(last) { last.far_edge() + min_gap } else { 0 }
   @length = length.clamp(max(min_length, needed), max_length)
 }
+
+// The same holes on a tube of another length, each as near to its new position as there's room for.
+// Of two that are crowded, the one nearer the foot gives way, unless the foot stops it.
+pub fn Whistle.refitted(self, length: Length, positions: [Int]) -> Whistle {
+  require positions.size == @holes.size
+
+  var holes = List<Hole>(), start = head_length
+  for index, hole in @holes {
+    end = length - min_gap - room_taken_by(@holes[index + 1..])
+    position = positions[index].clamp(start + hole.radius, end - hole.radius)
+    holes.push(Hole { ..hole, position })
+    start = position + hole.radius + min_gap
+  }
+
+  Whistle { length, holes }
+}
+
+// How much tube these holes take up when they're as close as they go.
+fn room_taken_by(holes: [Hole]) -> Int { holes.sum(hole => 2 * hole.radius + min_gap) }

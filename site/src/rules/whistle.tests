@@ -61,3 +61,30 @@ test "the tube can't be cut through a hole" {
   whistle.cut(3123)
   expect whistle.length == 3123
 }
+
+test "refitted holes go where they're asked, or stop at a neighbor, the mouthpiece or the foot" {
+  for (wanted, reached) in [
+    ([700, 1900], [700, 1900]),
+    ([629, 1941], [630, 1940]),
+    ([1000, 1089], [1000, 1090]),
+    ([-5, 0], [630, 720]),
+    ([1900, 2400], [1850, 1940]),
+    ([1500, 1000], [1500, 1590]),
+  ] {
+    refitted = with_two_holes().refitted(2000, wanted)
+    expect refitted.length == 2000 and refitted.holes.map(hole => hole.position) == reached
+    expect refitted.holes.map(hole => hole.radius) == [30, 40]
+  }
+}
+
+test "seven of the widest holes can be refitted to either end of the shortest tube" {
+  var whistle = Whistle.plain(4000)
+  for i in 0..7 {
+    _ = whistle.drill(Hole { position: 1000 + 400 * i, radius: 55 })
+  }
+
+  for (wanted, first) in [(0, 655), (4000, 1145)] {
+    expect whistle.refitted(2000, List.filled(7, wanted)).holes.map(hole => hole.position)
+      == List.filled_by(7, i => first + 130 * i)
+  }
+}
