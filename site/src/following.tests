@@ -27,6 +27,8 @@ type Change =
   | tune(Pick)
   | plug(Pick)
   | cut(Length)
+  | lower
+  | higher
   | allow(Closeness)
   | undo
   | redo
@@ -43,6 +45,8 @@ fn make(tab: BrowserTab, change: Change) {
     :tune(pick) => if select(tab, pick) { tab.click("Tune") }
     :plug(pick) => if select(tab, pick) { tab.click("Plug") }
     :cut(length) => tab.type("Tube", "{length}")
+    :lower => if tab.is_enabled("Lower") { tab.click("Lower") }
+    :higher => if tab.is_enabled("Higher") { tab.click("Higher") }
     :allow(closeness) => tab.click("±{closeness.cents}¢")
     :undo => tab.press("ctrl+z")
     :redo => tab.press("ctrl+shift+z")
@@ -154,13 +158,13 @@ test "the chart follows each kind of change" {
   set_time_limit(120s)
   follow([
     :widen(0, 50), :move(0, 1500), :drill, :allow(:loose), :tune(1), :cut(3300), :plug(2), :undo,
-    :undo, :redo, :allow(:tight),
+    :undo, :redo, :allow(:tight), :lower, :higher,
   ])
 }
 
 fn random_change(edit rng: random.Rng) -> Change {
   pick = rng.below(7)
-  match rng.below(10) {
+  match rng.below(12) {
     0 | 1 => :drill
     2 => :move(pick, 600 + rng.below(3401))
     3 => :widen(pick, 15 + rng.below(41))
@@ -168,7 +172,9 @@ fn random_change(edit rng: random.Rng) -> Change {
     5 => :plug(pick)
     6 => :cut(2000 + rng.below(2001))
     7 => :allow(Closeness.all[rng.below(3)])
-    8 => :undo
+    8 => :lower
+    9 => :higher
+    10 => :undo
     else => :redo
   }
 }
@@ -177,5 +183,5 @@ fn random_change(edit rng: random.Rng) -> Change {
 test "the chart follows a long run of random changes" {
   set_time_limit(3m)
   var rng = random.new(each(1, 2, 3))
-  follow(List.filled_by(40, _ => random_change(edit rng)))
+  follow(List.filled_by(48, _ => random_change(edit rng)))
 }

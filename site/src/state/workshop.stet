@@ -9,6 +9,7 @@ import ../rules/blueprint { Pattern }
 import ../rules/chart { Entry, Tolerance }
 import ../rules/collection { Item }
 import ../rules/maker
+import ../rules/transposing { Direction }
 import ../rules/whistle { Hole, Position, Refusal, Whistle }
 import ./shelf
 
@@ -107,6 +108,20 @@ pub fn plug_selected() {
 }
 
 pub fn cut(length: Int) { @current.cut(length) }
+
+pub fn can_transpose(direction: Direction) -> Bool {
+  transposing.transpose(@current, direction) is not none
+}
+
+pub fn transpose(direction: Direction) {
+  settle()
+  transposed = transposing.transpose(@current, direction) else return
+  @current = transposed.whistle
+  settle()
+  if transposed.is_crowded {
+    toasts.show("A hole had no room to go where it belongs, so check the tuning.", kind: :warning)
+  }
+}
 
 pub fn start_from(other: Whistle) {
   settle()

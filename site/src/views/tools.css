@@ -2,6 +2,8 @@
 .tools { justify-content: space-between; min-height: 2.9rem; }
 .tools p { color: var(--chalk-dim); }
 
+.pair { display: flex; gap: 0.25rem; }
+
 .selection { padding: 0.15rem 0.5rem 0.15rem 0.75rem; border-radius: 0.6rem; background: #ffffff12; }
 .selection strong { color: var(--air); }
 

@@ -1,5 +1,6 @@
 // The controls above the bench, for the tube and for the selected hole.
 import icons { Icon }
+import ../rules/transposing { Direction }
 import ../rules/whistle { Hole }
 import ../state/workshop
 import ./drawing { in_millimeters }
@@ -18,6 +19,10 @@ pub view Tools() {
         step={1}
         on.slide={workshop.cut(value)}
       />
+      <div class="pair">
+        <KeyChange label="Lower" way="down" direction={:lower}/>
+        <KeyChange label="Higher" way="up" direction={:higher}/>
+      </div>
       <button class="small" disabled={@is_full} on.click={workshop.drill_next()}>
         <Icon name={icons.drill}/>"Drill a hole"
       </button>
@@ -28,6 +33,17 @@ pub view Tools() {
       <p>"Click a hole, or press Enter on it, to tune it or plug it."</p>
     }
   </div>
+}
+
+view KeyChange(label: Str, way: Str, direction: Direction) {
+  <button
+    class="small"
+    data-tip="Take the whole whistle {way} a semitone"
+    disabled={not workshop.can_transpose(direction)}
+    on.click={workshop.transpose(direction)}
+  >
+    {label}
+  </button>
 }
 
 view HoleTools(index: Size, hole: Hole) {
