@@ -1,4 +1,4 @@
-import test_tabs { BoundingBox, BrowserTab, css, open_tab, wait }
+import test_tabs { BoundingBox, BrowserTab, css, open_blank_tab, open_tab, wait }
 import ./steps { bench, drawn_in, hard_part, normal_part, open_pattern, play }
 
 with test_tabs
@@ -6,7 +6,7 @@ with test_tabs
 test "the page fits each screen, and picking a hole doesn't move the bench" {
   set_time_limit(120s)
   tab = open_tab("/?whistle=2655_1860-32_2180-32")
-  tab.resize(each(340, 700, 1000, 1130), 800)
+  tab.resize(each(340, 700, 1000, 1130, 1248), 800)
   before = tab.bounding_box(bench)
   tab.press_in("Hole 1", "enter")
   expect tab.is_visible("Plug") and tab.bounding_box(bench) == before
@@ -81,6 +81,28 @@ fn expect_apart_on_stage(tab: BrowserTab, boxes: [BoundingBox]) {
   for i, box in boxes {
     wider = BoundingBox { ..box, x: box.x - 2.0, width: box.width + 4.0 }
     expect is_inside(box, stage) and not boxes[..i].any(other => other.overlaps(wider))
+  }
+}
+
+test "Lower and Higher sit beside Tube, and no tools touch, with a mouse or a finger" {
+  set_time_limit(120s)
+  tab = open_blank_tab()
+  if each(false, true) { tab.add_touch_screen() }
+  tab.visit("/?whistle=2655_1860-32")
+  tab.press_in("Hole 1", "enter")
+  for width in [340, 390, 700, 1000, 1130, 1247, 1248, 1280] {
+    tab.resize(width, 800)
+    expect_apart_on_stage(tab, tab.bounding_boxes(css(".tools input, .tools button")))
+    expect tab.bounding_boxes(css(".caption b")).all(figure => {
+      not tab.bounding_boxes(css(".tools button")).any(button => button.overlaps(figure))
+    })
+
+    tube = tab.bounding_box("Tube")
+    expect tube.width >= 90.0
+    for button in ["Lower", "Higher", "Drill a hole"] {
+      box = tab.bounding_box(button)
+      expect box.x > tube.x and box.overlaps(BoundingBox { ..tube, x: box.x })
+    }
   }
 }
 

@@ -13,13 +13,20 @@ label { gap: 0; width: 8.5rem; margin: 0; }
 input { width: 100%; min-width: 0; height: 1.4rem; min-height: 0; accent-color: var(--brass); }
 
 /* The hole's tools always have their row, so that picking a hole never moves it from under the pointer. */
-@media (width < 70rem) {
+@media (width < 78rem) {
   .tools { display: grid; grid-template: 2.6rem 3rem / minmax(0, 1fr); }
   label { flex: 1; min-width: 0; max-width: 14rem; }
 }
 
 @media (width < 40rem) {
-  .selection { gap: 0.4rem; padding-inline: 0.4rem; }
+  .cluster { gap: 0.4rem; }
+  button { padding-inline: 0.45rem; }
+  .selection { padding-inline: 0.4rem; }
   .selection strong { display: none; }
   .caption { font-size: 0.7rem; }
+}
+
+/* The Tube slider needs the room. */
+@media (width < 24rem) {
+  .drill-icon { display: none; }
 }

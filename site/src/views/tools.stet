@@ -24,7 +24,7 @@ pub view Tools() {
         <KeyChange label="Higher" way="up" direction={:higher}/>
       </div>
       <button class="small" disabled={@is_full} on.click={workshop.drill_next()}>
-        <Icon name={icons.drill}/>"Drill a hole"
+        <Icon class="drill-icon" name={icons.drill}/>"Drill a hole"
       </button>
     </div>
     if @chosen is some((index, hole)) {
