@@ -64,7 +64,7 @@ pub proof fn holes_keep_their_distance(whistle: Whistle) {
 }
 
 // Whether the hole at `index` could have this position and radius, without passing another hole.
-spec fn Whistle.would_fit(self, index: Int, position: Int, radius: Int) -> Bool {
+pub spec fn Whistle.would_fit(self, index: Int, position: Int, radius: Int) -> Bool {
   15 <= radius <= 55
     and 600 <= position - radius
     and position + radius + 20 <= @length
@@ -182,9 +182,46 @@ pub fn Whistle.cut(edit self, length: Int) {
 // Of two that are crowded, the one nearer the foot gives way, unless the foot stops it.
 pub fn Whistle.refitted(self, length: Length, positions: [Int]) -> Whistle {
   require positions.size == @holes.size
+  claim result.length == length and result.holes.size == @holes.size
+  claim every i, hole in result.holes { hole.radius == @holes[i].radius }
+
+  // No hole could slide any nearer to the position that was asked for.
+  claim every i, hole in result.holes {
+    every place: Int {
+      if result.would_fit(i, place, hole.radius) {
+        (hole.position - positions[i]).abs() <= (place - positions[i]).abs()
+      }
+    }
+  }
+
+  // If there's room for them all where they were asked for, that's where they are.
+  claim if @has_room_at(length, positions) {
+    every i, hole in result.holes { hole.position == positions[i] }
+  }
 
   var holes = List<Hole>(), start = head_length
   for index, hole in @holes {
+    invariant holes.size == index
+    invariant start == if index == 0 { head_length } else { holes[index - 1].far_edge() + min_gap }
+    invariant start + room_taken_by(@holes[index..]) <= length
+
+    // A hole is only past its position, or short of it, if it's pressed against something.
+    invariant every i, placed in holes {
+      placed.position <= positions[i]
+        or placed.near_edge()
+          == if i == 0 { head_length } else { holes[i - 1].far_edge() + min_gap }
+    }
+
+    invariant every i, placed in holes {
+      placed.position >= positions[i]
+        or placed.far_edge() + min_gap + room_taken_by(@holes[i + 1..]) == length
+    }
+
+    invariant every i in 1..index {
+      holes[i - 1].position >= positions[i - 1]
+        or holes[i].near_edge() == holes[i - 1].far_edge() + min_gap
+    }
+
     end = length - min_gap - room_taken_by(@holes[index + 1..])
     position = positions[index].clamp(start + hole.radius, end - hole.radius)
     holes.push(Hole { ..hole, position })
@@ -192,6 +229,14 @@ pub fn Whistle.refitted(self, length: Length, positions: [Int]) -> Whistle {
   }
 
   Whistle { length, holes }
+}
+
+// Whether a tube of this length could have these holes at these positions.
+pub spec fn Whistle.has_room_at(self, length: Int, positions: [Int]) -> Bool {
+  positions.size == @holes.size and every i, hole in @holes {
+    600 + hole.radius <= positions[i] <= length - 20 - hole.radius
+      and (i == 0 or positions[i] - positions[i - 1] >= @holes[i - 1].radius + hole.radius + 20)
+  }
 }
 
 // How much tube these holes take up when they're as close as they go.
