@@ -72,12 +72,16 @@ test "it's the rounded length that has to be within 200 to 400 mm" {
   }
 }
 
-test "an open sheet follows, and starts again" {
+test "the tunes follow, and an open sheet starts again" {
   tab = open_pattern(:tin)
   tab.click("Learn it: Hot Cross Buns")
   play(tab, "xxxxoo", 300ms)
-  expect marked_note(tab) == 2
+  expect marked_note(tab) == 2 and tab.is_visible("Needs F6")
   tab.click("Lower")
+
+  // The note that Für Elise lacked is now E6, and an odd fingering comes just close enough to it.
+  expect charted(tab, part: hard_part).any(card => card.starts_with("E6 odd −21¢"))
+  expect tab.is_visible("Learn it: Für Elise") and not tab.is_visible("Needs F6")
   expect sheet_notes(tab)[..3] == ["F5", "E♭5", "C♯5"] and marked_note(tab) == 1
 }
 
