@@ -1,6 +1,7 @@
 // Scrolling the page never changes the whistle.
+import random
 import test_tabs { BrowserTab, css, open_blank_tab }
-import ./steps { choose, holes, listed }
+import ./steps { choose, holes, listed, marked_note, on_bench, play }
 
 with test_tabs
 
@@ -69,4 +70,73 @@ test "a scroll doesn't make a pattern yours, but a tap or an interrupted drag is
   dragged = steps.shown_whistle(tab).length
   tab.reload()
   expect 2950 < dragged < 3050 and tab.value("Tube") == "{dragged}"
+}
+
+// The stage has the whistle, the sliders' figures, the tuner and the sheet's mark.
+fn all_shown_and_saved(tab: BrowserTab) -> List<Text> {
+  tab.texts(css(".stage"))
+    + ["Tube", "Position", "Width"].map(slider => tab.value(slider))
+    + tab.stored_keys(:local).map(key => tab.stored(:local, key) else "")
+}
+
+// The bench, the finger keys and the pad keep a touch for themselves, and never scroll.
+const scroll_starts = css(".masthead .actions > button, .tools label, .tools button, #cutaway")
+
+test "a scroll from any control, at any slant, changes nothing at any moment" {
+  set_time_limit(5m)
+  var rng = random.new(each(1, 2))
+  tab = open_on_phone()
+  pattern = on_bench(tab)
+  tab.click("Lower")
+  tab.click("Lower")
+  lowest = on_bench(tab)
+  tab.click("Undo")
+  tab.press_in("Hole {1 + rng.below(6)}", "enter")
+  tab.click("Learn it: Hot Cross Buns")
+  play(tab, "xxxxoo", 300ms)
+  tab.scroll_by(css("html"), 0.0, -9999.0)
+  before = all_shown_and_saved(tab)
+
+  page = css("main")
+  for box in tab.bounding_boxes(scroll_starts)
+      + tab.bounding_boxes(css("input")).flat_map(it => [it, it, it]) {
+    (x, y) = (box.x + box.width * rng.float(), box.y + box.height * rng.float())
+    tab.finger_down(page, x, y)
+    expect all_shown_and_saved(tab) == before
+
+    // A finger may wobble before it sets off, and curve once the page is moving.
+    tab.finger_move(page, x + 10.0 * rng.float() - 5.0, y)
+    tab.finger_move(page, x + 60.0 * rng.float() - 30.0, y - 60.0)
+    tab.finger_move(page, 390.0 * rng.float(), y)
+    expect scrolled(tab) > 0.0 and all_shown_and_saved(tab) == before
+    if rng.below(3) == 0 { tab.cancel_touch() } else { tab.finger_up() }
+    expect all_shown_and_saved(tab) == before
+    tab.scroll_by(css("html"), 0.0, -9999.0)
+  }
+
+  // Any change, even one that was taken back, would have started the sheet again.
+  expect marked_note(tab) == 2
+  tab.click("Redo")
+  expect on_bench(tab) == lowest
+  for _ in 0..2 { tab.click("Undo") }
+
+  expect on_bench(tab) == pattern
+}
+
+test "a second finger that lands on a slider, before or during a scroll, changes nothing" {
+  tab = open_on_phone()
+  (page, box) = (css("main"), tab.bounding_box("Tube"))
+  before = (on_bench(tab), tab.stored_keys(:local), tab.stored(:local, "whistle"))
+  (x, y) = (box.x + box.width * 0.9, box.y + box.height / 2.0)
+  tab.finger_down(page, 2.0, 400.0)
+  if each(true, false) {
+    tab.finger_move(page, 2.0, 350.0)
+    expect scrolled(tab) > 0.0
+  }
+
+  tab.finger_down(page, x, y, finger: 2)
+  tab.finger_move(page, x, y - 40.0, finger: 2)
+  for finger in [1, 2] { tab.finger_up(finger: finger) }
+
+  expect (on_bench(tab), tab.stored_keys(:local), tab.stored(:local, "whistle")) == before
 }
