@@ -1,4 +1,5 @@
 // The controls above the bench, for the tube and for the selected hole.
+import browser
 import icons { Icon }
 import ../rules/transposing { Direction }
 import ../rules/whistle { Hole }
@@ -78,10 +79,64 @@ view HoleTools(index: Size, hole: Hole) {
   </div>
 }
 
-// A touch that's interrupted ends with no `change`.
+// What a touch looks like so far. A brake lands on a page that's still gliding, to stop it.
+type Gesture = tap | drag | scroll | brake
+
+// A browser moves a slider as soon as a finger lands on it, even if the finger goes on to scroll.
+// So that value is held back until the touch has turned out to be a tap, or a drag along the
+// slider.
+data Touch { gesture: Gesture, held_back: Int? = none }
+
+// How many pixels a tap may slip, along the slider and across it.
+const slack_along = 4.0
+const slack_across = 15.0
+
 view Slider(label: Str, tenths: Int, low: Int, high: Int, step: Int, on.slide: Int) {
   var is_held = false
   var drags_canceled = 0
+  var pressed_at = (0.0, 0.0)
+  var touch: Touch? = none
+  var field: HTMLInputElement? = none
+
+  fn press(event: PointerEvent) {
+    @is_held = true
+    @pressed_at = (event.client_x, event.client_y)
+  }
+
+  // A browser doesn't let a page cancel a brake.
+  fn begin_touch(start: Event?) {
+    @touch = Touch { gesture: if start?.cancelable == false { :brake } else { :tap } }
+  }
+
+  fn follow(event: PointerEvent) {
+    some(unsure) = edit @touch else return
+    along = (event.client_x - @pressed_at.0).abs()
+    across = (event.client_y - @pressed_at.1).abs()
+    unsure.gesture = match unsure.gesture {
+      :brake => :brake
+      _ if along >= max(across, slack_along) => :drag
+      _ if across > slack_across => :scroll
+      else => :tap
+    }
+  }
+
+  fn slide(to: Int) {
+    if edit @touch is some(unsure) and unsure.gesture != :drag {
+      unsure.held_back = to
+      if @field is some(input) { input.value = "{tenths}" }
+    } else {
+      @touch = none
+      on.slide(to)
+    }
+  }
+
+  // This settles, since a touch that was held back or interrupted ends with no `change`.
+  fn let_go(kept: [Gesture]) {
+    @is_held = false
+    if @touch is some(unsure) and not kept.has(unsure.gesture) { return }
+    if @touch.take()?.held_back is some(to) { on.slide(to) }
+    workshop.settle()
+  }
 
   // A browser goes on with a slider's drag for as long as the field is there, so a new field takes
   // its place, and its focus.
@@ -90,9 +145,11 @@ view Slider(label: Str, tenths: Int, low: Int, high: Int, step: Int, on.slide: I
 
     if @is_held { @drags_canceled += 1 }
     @is_held = false
+    @touch = none
   }
 
-  <label>
+  // With both of the pointer's handlers, the field would capture it and lose the browser's drag.
+  <label on.pointermove={follow(event)}>
     <span class="caption">{label} " " <b>{in_millimeters(tenths)}</b></span>
     <input
       type="range"
@@ -104,14 +161,15 @@ view Slider(label: Str, tenths: Int, low: Int, high: Int, step: Int, on.slide: I
       max={high}
       step={step}
       value={tenths}
-      on.pointerdown={@is_held = true}
-      on.pointerup={@is_held = false}
-      on.input={on.slide(value)}
+      on.mount={@field = element}
+      on.pointerdown={press(event)}
+      on.touchstart={begin_touch(browser.event_of(event.handle))}
+      on.input={slide(value)}
       on.change={workshop.settle()}
-      on.pointercancel={
-        @is_held = false
-        workshop.settle()
-      }
+      on.pointerup={let_go([:tap, :drag])}
+      on.pointercancel={let_go([:drag])}
+      on.touchend={@touch = none}
+      on.touchcancel={@touch = none}
     />
   </label>
 }
