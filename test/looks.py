@@ -1,0 +1,101 @@
+#!/usr/bin/env python3
+"""Looks at the built page on paper, which a page test can't see."""
+import contextlib
+import os
+import signal
+import sys
+import time
+from typing import NamedTuple
+
+sys.dont_write_bytecode = True
+from chromium import open_tab, serve
+from picture import each, faint_labels, fingerings
+
+TIN_WHISTLE = "2646_1133-28_1334-31_1547-32_1799-27_1940-40_2196-34"
+
+# A browser that prints without background graphics keeps just those that a style insists on.
+DROP_BACKGROUND = """getComputedStyle(it).printColorAdjust == "exact"
+  || it.style.setProperty("background", "none", "important")"""
+
+
+class Medium(NamedTuple):
+    name: str
+    media: str = "screen"
+    width: int = 1280
+    has_backgrounds: bool = True
+
+
+PAPER = Medium("paper without background graphics", "print", 720, has_backgrounds=False)
+
+failures = []
+
+
+def expect(what, seen, wanted):
+    if seen != wanted:
+        failures.append(f"{what}: expected {wanted}, but saw {seen}")
+
+
+def wait_for(tab, selector):
+    while not tab.texts(selector):
+        time.sleep(0.05)
+
+
+def click(tab, selector, then):
+    wait_for(tab, selector)
+    tab.click(selector)
+    wait_for(tab, then)
+
+
+@contextlib.contextmanager
+def open_whistle(site, blueprint):
+    with open_tab(f"{site}/?whistle={blueprint}", "") as tab:
+        wait_for(tab, ".hole")
+        yield tab
+
+
+@contextlib.contextmanager
+def shown_on(tab, medium, look):
+    """Shows the whole page at once, with nothing moving."""
+    features = {"prefers-color-scheme": look, "prefers-reduced-motion": "reduce"}
+    tab.call(
+        "Emulation.setEmulatedMedia",
+        media=medium.media,
+        features=[{"name": name, "value": value} for name, value in features.items()],
+    )
+    tab.call("Emulation.setDeviceMetricsOverride", width=medium.width, height=3000, deviceScaleFactor=2, mobile=False)
+    tab.evaluate("new Promise(done => requestAnimationFrame(() => requestAnimationFrame(done)))")
+    if not medium.has_backgrounds:
+        each(tab, "*", DROP_BACKGROUND)
+        each(tab, "html", "it.style.setProperty('background', 'white', 'important')")
+    yield f"{medium.name}, {look}"
+    each(tab, "*", "it.style.removeProperty('background')")
+
+
+def cards_in(tab, part):
+    card = f"{part} > ol > li > button.note-card"
+    return dict(zip(tab.texts(f"{card} strong"), fingerings(tab, f"{card} .diagram")))
+
+
+def the_tin_whistle_looks_as_it_should(site):
+    with open_whistle(site, TIN_WHISTLE) as tab:
+        click(tab, "[aria-label='Learn it: Hot Cross Buns']", then="#notes")
+        click(tab, "[aria-label='2 more for F♯5']", then=".others")
+        for medium in [PAPER]:
+            for look in ["light", "dark"]:
+                with shown_on(tab, medium, look) as where:
+                    cards = cards_in(tab, "#blown-normally")
+                    seen = [cards[note] for note in ["D5", "G5", "C♯6"]]
+                    expect(f"{where}: D5, G5 and C♯6", seen, ["●●●●●●", "●●●○○○", "○○○○○○"])
+                    expect(f"{where}: D6", cards_in(tab, "#blown-hard")["D6"], "●●●●●●")
+                    expect(f"{where}: the others", fingerings(tab, ".others .diagram"), ["●●●●○●", "●●●○●●"])
+                    seen = fingerings(tab, "#notes li:nth-child(-n + 3) .diagram")
+                    expect(f"{where}: the sheet", seen, ["●●●●○○", "●●●●●○", "●●●●●●"])
+                    expect(f"{where}: faint labels", faint_labels(tab, ".hole .note"), [])
+
+
+signal.signal(signal.SIGALRM, lambda *_: sys.exit("The browser stopped answering."))
+signal.alarm(600)
+with serve(os.environ["SITE"]) as site:
+    the_tin_whistle_looks_as_it_should(site)
+if failures:
+    sys.exit("\n".join(failures))
