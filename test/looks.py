@@ -1,7 +1,9 @@
 #!/usr/bin/env python3
-"""Looks at the built page on paper, which a page test can't see."""
+"""Looks at the built page on the screen and on paper, which a page test can't see."""
 import contextlib
 import os
+import random
+import re
 import signal
 import sys
 import time
@@ -9,9 +11,11 @@ from typing import NamedTuple
 
 sys.dont_write_bytecode = True
 from chromium import open_tab, serve
-from picture import each, faint_labels, fingerings
+from picture import each, faint_labels, filled, fingerings
 
 TIN_WHISTLE = "2646_1133-28_1334-31_1547-32_1799-27_1940-40_2196-34"
+SEVEN_HOLES = "3008_1199-29_1498-39_1725-26_1957-19_2175-16_2496-31_2738-40"
+FOUR_HOLES = "3008_1232-29_1779-20_1938-18_2487-29"
 
 # A browser that prints without background graphics keeps just those that a style insists on.
 DROP_BACKGROUND = """getComputedStyle(it).printColorAdjust == "exact"
@@ -26,6 +30,8 @@ class Medium(NamedTuple):
 
 
 PAPER = Medium("paper without background graphics", "print", 720, has_backgrounds=False)
+SCREEN = Medium("the screen")
+MEDIA = [SCREEN, PAPER, Medium("paper with background graphics", "print", 720)]
 
 failures = []
 
@@ -93,9 +99,48 @@ def the_tin_whistle_looks_as_it_should(site):
                     expect(f"{where}: faint labels", faint_labels(tab, ".hole .note"), [])
 
 
+def as_spoken(tab, selector):
+    """The fingerings that diagrams speak, which the page tests compare with those that they play."""
+    labels = each(tab, selector, "[it.ariaLabel, it.children.length]")
+    return [spell(str(hole + 1) in re.findall(r"\d", label) for hole in range(size)) for label, size in labels]
+
+
+def spell(covered):
+    return "".join("●" if it else "○" for it in covered)
+
+
+def every_fingering_shows_the_holes_that_it_covers(site, blueprint):
+    rng = random.Random(blueprint)
+    with open_whistle(site, blueprint) as tab:
+        click(tab, ".learn", then="#notes")
+        tab.click(".more", rng.randrange(len(tab.texts(".more"))))
+        tab.click(".hole .opening", rng.randrange(1, len(tab.texts(".hole"))))
+        wait_for(tab, ".selection")
+
+        # The hole's puff leaves some fingers down. Its wave moves until it's over.
+        wait_for(tab, ".tuner .silent")
+        fingers = spell(each(tab, ".cap:enabled", "it.ariaPressed == 'true'"))
+        expect("the fingers are mixed", set(fingers), {"●", "○"})
+
+        # The rest of a sheet is scrolled out of view.
+        diagrams = ":is(.cards, #notes li:nth-child(-n + 10)) .diagram"
+        for medium in MEDIA:
+            for look in ["light", "dark"]:
+                with shown_on(tab, medium, look) as where:
+                    expect(f"{where}: the fingerings", fingerings(tab, diagrams), as_spoken(tab, diagrams))
+                    expect(f"{where}: the fingers", spell(filled(tab, ".tip rect")), fingers)
+                    expect(f"{where}: faint labels", faint_labels(tab, ".stage svg text"), [])
+
+                    # On the screen, a key that's up is filled too, in another color.
+                    if medium != SCREEN:
+                        expect(f"{where}: the keys", spell(filled(tab, ".cap:enabled")), fingers)
+
+
 signal.signal(signal.SIGALRM, lambda *_: sys.exit("The browser stopped answering."))
 signal.alarm(600)
 with serve(os.environ["SITE"]) as site:
     the_tin_whistle_looks_as_it_should(site)
+    for blueprint in [SEVEN_HOLES, FOUR_HOLES]:
+        every_fingering_shows_the_holes_that_it_covers(site, blueprint)
 if failures:
     sys.exit("\n".join(failures))

@@ -53,6 +53,13 @@ def fingerings(tab, selector):
     return ["".join(next(holes) for _ in range(size)) for size in sizes]
 
 
+def filled(tab, selector):
+    """Whether each of these shapes, to the left of its letter, stands out from what's beside it."""
+    boxes = boxes_of(tab, selector)
+    rows = luminances(tab, [[x - 2, y + height / 2, 2 + width / 6, 0] for x, y, width, height in boxes])
+    return [contrast(row[0], row[-1]) >= 3 for row in rows]
+
+
 def faint_labels(tab, selector):
     """The labels that stand out from what's behind them by less than WCAG asks."""
     boxes = boxes_of(tab, selector)
