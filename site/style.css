@@ -10,7 +10,7 @@
   --tint: color-mix(in srgb, var(--primary-text) 11%, transparent);
   --blank-border: 1px dashed light-dark(#d5ccb6, #39413f);
 
-  /* The stage is dark in both themes, and these are its colors. */
+  /* On the screen, the stage is dark in both themes, and these are its colors. */
   --slate: #12302f;
   --slate-deep: #0b2120;
   --chalk: #f3eedd;
@@ -18,6 +18,9 @@
   --brass: #e9c46a;
   --air: #6fe3d2;
   --finger: #f2a284;
+
+  /* The bore is dark even where the stage isn't, so its wave keeps this color. */
+  --wave: var(--air);
 }
 
 html, body { background: var(--paper); }
@@ -74,4 +77,23 @@ h2 { font: 600 1.3rem var(--font-heading); }
 @media (width < 60rem) {
   .stage { grid-template-columns: minmax(0, 1fr); }
   .workbench { padding-inline: 0.5rem; }
+}
+
+/* Backgrounds show which holes are covered, so they're always printed. The stage is light on paper,
+   or it would take a page of ink. */
+@media print {
+  :root, .stage { color-scheme: light; }
+  main { print-color-adjust: exact; }
+
+  .stage {
+    --slate: white;
+    --slate-deep: white;
+    --chalk: #12302f;
+    --chalk-dim: #3d5753;
+    --brass: #755700;
+    --air: #0d6459;
+    --finger: #a03a12;
+    background: none;
+    box-shadow: none;
+  }
 }

@@ -14,7 +14,7 @@ h3 { margin: 0; font: 600 1.15rem var(--font-heading); }
   list-style: none;
 }
 
-.cards li { display: flex; flex-direction: column; gap: 2px; margin: 0; }
+.cards li { display: flex; flex-direction: column; gap: 2px; margin: 0; break-inside: avoid; }
 
 .note-card {
   --ink: var(--primary-text);
@@ -94,3 +94,8 @@ button.note-card:hover { border-color: var(--ink); }
 /* The list comes right after its card, and the dense grid lets later cards finish that card's row. */
 .cards .others { grid-column: 1 / -1; gap: 0.4rem; padding: 0.5rem; border-radius: 0.6rem; background: var(--tint); }
 .others p { color: var(--primary-text); font-size: 0.85rem; font-weight: 600; }
+
+/* When a grid's cards move to the next sheet of paper, Chromium prints what follows on top of them. */
+@media print {
+  .chart { display: flex; flex-direction: column; }
+}

@@ -1,14 +1,14 @@
 svg { display: block; width: 100%; user-select: none; }
-svg.upper { --air: #ffd98a; --period: 0.35s; }
+svg.upper { --wave: #ffd98a; --period: 0.35s; }
 
 .title { fill: var(--chalk-dim); font: italic 15px var(--font-heading); }
 .bore { fill: #071716; }
 .wall { fill: none; stroke: #d5a948; stroke-width: 6; }
 .head { fill: #c23f28; }
 
-.envelope { fill: var(--air); opacity: 0.09; transition: opacity 0.15s; }
-.wave { fill: none; stroke: var(--air); stroke-opacity: 0.35; stroke-width: 2.5; vector-effect: non-scaling-stroke; }
-.jet { fill: none; stroke: var(--air); stroke-width: 2; stroke-dasharray: 5 7; stroke-linecap: round; opacity: 0; }
+.envelope { fill: var(--wave); opacity: 0.09; transition: opacity 0.15s; }
+.wave { fill: none; stroke: var(--wave); stroke-opacity: 0.35; stroke-width: 2.5; vector-effect: non-scaling-stroke; }
+.jet { fill: none; stroke: var(--wave); stroke-width: 2; stroke-dasharray: 5 7; stroke-linecap: round; opacity: 0; }
 
 .blowing .envelope { opacity: 0.24; }
 .blowing .wave { stroke-opacity: 1; }

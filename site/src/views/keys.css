@@ -22,6 +22,11 @@ kbd { border-color: #ffffff30; background: #ffffff10; color: var(--chalk); }
 .cap[aria-pressed="true"] { background: var(--finger); box-shadow: none; translate: 0 3px; }
 .cap:disabled { opacity: 0.18; }
 
+/* With few colors to go by, only a key that's down is filled, like a covered hole. */
+@media print {
+  .cap[aria-pressed="false"] { border: 1px solid; background: none; color: var(--chalk); box-shadow: none; }
+}
+
 @media (width < 40rem) {
   .caps, .cap { flex: 1; min-width: 0; }
   .cap { height: 3rem; }

@@ -7,6 +7,7 @@
   border-radius: 0.6rem;
   outline: none;
   background: var(--slate-deep);
+  break-inside: avoid;
 }
 
 header { display: flex; align-items: center; gap: 0.5rem; }
@@ -38,7 +39,10 @@ li {
   border-radius: 0.5rem;
   background: var(--sheet);
   color: var(--ink);
-  color-scheme: light dark;
+}
+
+@media screen {
+  li { color-scheme: light dark; }
 }
 
 li.odd { --ink: var(--odd); }
