@@ -1,5 +1,5 @@
 #!/usr/bin/env python3
-"""Looks at the built page on the screen and on paper, which a page test can't see."""
+"""Looks at the built page on the screen, on paper and in high contrast, which a page test can't see."""
 import contextlib
 import os
 import random
@@ -11,7 +11,7 @@ from typing import NamedTuple
 
 sys.dont_write_bytecode = True
 from chromium import open_tab, serve
-from picture import each, faint_labels, filled, fingerings
+from picture import each, faint_labels, filled, fingerings, ringed
 
 TIN_WHISTLE = "2646_1133-28_1334-31_1547-32_1799-27_1940-40_2196-34"
 SEVEN_HOLES = "3008_1199-29_1498-39_1725-26_1957-19_2175-16_2496-31_2738-40"
@@ -27,9 +27,11 @@ class Medium(NamedTuple):
     media: str = "screen"
     width: int = 1280
     has_backgrounds: bool = True
+    forced_colors: str = "none"
 
 
 PAPER = Medium("paper without background graphics", "print", 720, has_backgrounds=False)
+HIGH_CONTRAST = Medium("high contrast", forced_colors="active")
 SCREEN = Medium("the screen")
 MEDIA = [SCREEN, PAPER, Medium("paper with background graphics", "print", 720)]
 
@@ -62,7 +64,7 @@ def open_whistle(site, blueprint):
 @contextlib.contextmanager
 def shown_on(tab, medium, look):
     """Shows the whole page at once, with nothing moving."""
-    features = {"prefers-color-scheme": look, "prefers-reduced-motion": "reduce"}
+    features = {"prefers-color-scheme": look, "forced-colors": medium.forced_colors, "prefers-reduced-motion": "reduce"}
     tab.call(
         "Emulation.setEmulatedMedia",
         media=medium.media,
@@ -86,7 +88,7 @@ def the_tin_whistle_looks_as_it_should(site):
     with open_whistle(site, TIN_WHISTLE) as tab:
         click(tab, "[aria-label='Learn it: Hot Cross Buns']", then="#notes")
         click(tab, "[aria-label='2 more for F♯5']", then=".others")
-        for medium in [PAPER]:
+        for medium in [PAPER, HIGH_CONTRAST]:
             for look in ["light", "dark"]:
                 with shown_on(tab, medium, look) as where:
                     cards = cards_in(tab, "#blown-normally")
@@ -97,6 +99,25 @@ def the_tin_whistle_looks_as_it_should(site):
                     seen = fingerings(tab, "#notes li:nth-child(-n + 3) .diagram")
                     expect(f"{where}: the sheet", seen, ["●●●●○○", "●●●●●○", "●●●●●●"])
                     expect(f"{where}: faint labels", faint_labels(tab, ".hole .note"), [])
+
+
+def play(tab, keys, then):
+    held = [(key, f"Key{key.upper()}") for key in keys] + [(" ", "Space")]
+    for key in held:
+        tab.key("keyDown", *key)
+    wait_for(tab, then)
+    for key in reversed(held):
+        tab.key("keyUp", *key)
+
+
+def the_mark_moves_on_in_high_contrast(site, look):
+    with open_whistle(site, TIN_WHISTLE) as tab:
+        click(tab, "[aria-label='Learn it: Hot Cross Buns']", then="#notes")
+        with shown_on(tab, HIGH_CONTRAST, look) as where:
+            notes = "#notes li:nth-child(-n + 3)"
+            expect(f"{where}: the mark", ringed(tab, notes), [True, False, False])
+            play(tab, "sdfj", then="#notes .played")
+            expect(f"{where}: the mark after a note", ringed(tab, notes), [False, True, False])
 
 
 def as_spoken(tab, selector):
@@ -140,6 +161,8 @@ signal.signal(signal.SIGALRM, lambda *_: sys.exit("The browser stopped answering
 signal.alarm(600)
 with serve(os.environ["SITE"]) as site:
     the_tin_whistle_looks_as_it_should(site)
+    for look in ["light", "dark"]:
+        the_mark_moves_on_in_high_contrast(site, look)
     for blueprint in [SEVEN_HOLES, FOUR_HOLES]:
         every_fingering_shows_the_holes_that_it_covers(site, blueprint)
 if failures:

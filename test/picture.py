@@ -60,6 +60,12 @@ def filled(tab, selector):
     return [contrast(row[0], row[-1]) >= 3 for row in rows]
 
 
+def ringed(tab, selector):
+    """Whether each of these boxes has a clear line around it, going by the strip above it."""
+    strips = luminances(tab, [[x + width / 2, y - 7, 0, 6] for x, y, width, _ in boxes_of(tab, selector)])
+    return [contrast(min(strip), max(strip)) >= 3 for strip in strips]
+
+
 def faint_labels(tab, selector):
     """The labels that stand out from what's behind them by less than WCAG asks."""
     boxes = boxes_of(tab, selector)
