@@ -33,7 +33,7 @@ class Medium(NamedTuple):
 PAPER = Medium("paper without background graphics", "print", 720, has_backgrounds=False)
 HIGH_CONTRAST = Medium("high contrast", forced_colors="active")
 SCREEN = Medium("the screen")
-MEDIA = [SCREEN, PAPER, Medium("paper with background graphics", "print", 720)]
+MEDIA = [SCREEN, PAPER, Medium("paper with background graphics", "print", 720), HIGH_CONTRAST]
 
 failures = []
 
@@ -144,11 +144,14 @@ def every_fingering_shows_the_holes_that_it_covers(site, blueprint):
         expect("the fingers are mixed", set(fingers), {"●", "○"})
 
         # The rest of a sheet is scrolled out of view.
-        diagrams = ":is(.cards, #notes li:nth-child(-n + 10)) .diagram"
+        notes = "#notes li:nth-child(-n + 10)"
+        diagrams = f":is(.cards, {notes}) .diagram"
+        marks = each(tab, notes, "it.ariaCurrent == 'true'")
         for medium in MEDIA:
             for look in ["light", "dark"]:
                 with shown_on(tab, medium, look) as where:
                     expect(f"{where}: the fingerings", fingerings(tab, diagrams), as_spoken(tab, diagrams))
+                    expect(f"{where}: the mark", ringed(tab, notes), marks)
                     expect(f"{where}: the fingers", spell(filled(tab, ".tip rect")), fingers)
                     expect(f"{where}: faint labels", faint_labels(tab, ".stage svg text"), [])
 
