@@ -97,3 +97,16 @@ h2 { font: 600 1.3rem var(--font-heading); }
     box-shadow: none;
   }
 }
+
+/* Forced colors replace the stage's background but leave its drawings, so those follow the theme. */
+@media (forced-colors: active) {
+  .stage {
+    --slate: Canvas;
+    --slate-deep: Canvas;
+    --chalk: CanvasText;
+    --chalk-dim: CanvasText;
+    --brass: CanvasText;
+    --air: Highlight;
+    --finger: CanvasText;
+  }
+}

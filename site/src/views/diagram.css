@@ -11,3 +11,9 @@
 
 .dot { width: 11px; height: 11px; border: 1.5px solid var(--ink); border-radius: 50%; background: var(--sheet); }
 .dot.covered { background: var(--ink); }
+
+/* Forced colors clear any background that isn't one of their own. */
+@media (forced-colors: active) {
+  .diagram, .dot { border-color: CanvasText; background: Canvas; }
+  .dot.covered { background: CanvasText; }
+}

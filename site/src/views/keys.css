@@ -23,7 +23,7 @@ kbd { border-color: #ffffff30; background: #ffffff10; color: var(--chalk); }
 .cap:disabled { opacity: 0.18; }
 
 /* With few colors to go by, only a key that's down is filled, like a covered hole. */
-@media print {
+@media print, (forced-colors: active) {
   .cap[aria-pressed="false"] { border: 1px solid; background: none; color: var(--chalk); box-shadow: none; }
 }
 

@@ -47,7 +47,7 @@ li {
 
 li.odd { --ink: var(--odd); }
 li.played { opacity: 0.6; }
-li[aria-current="true"] { background: light-dark(#ffeeb8, #4b4326); box-shadow: 0 0 0 2px var(--slate-deep), 0 0 0 5px var(--brass); }
+li[aria-current="true"] { background: light-dark(#ffeeb8, #4b4326); outline: 3px solid var(--brass); outline-offset: 2px; }
 li strong { font: 600 1rem / 1.2 var(--font-heading); }
 li small { order: 1; color: var(--muted-foreground); font-size: 0.75rem; }
 
