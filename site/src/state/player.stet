@@ -13,7 +13,11 @@ const tonguing_time = 40ms
 
 // The holes that have a finger on them. This may name holes that the whistle doesn't have.
 var covered = Set<Size>()
+
+// The finger keys that are down, and those of them that open their holes when they're let go. The
+// others were held from before the page placed the fingers, or were pressed for something else.
 var held_keys = Set<Size>()
+var covering_keys = Set<Size>()
 
 // Many keyboards can't report six keys at once, so a key can be made to stay down instead.
 pub var has_sticky_keys = false
@@ -55,17 +59,21 @@ pub fn toggle_finger(hole: Size) {
   if @covered.has(hole) { @covered.swap_remove(hole) } else { @covered.add(hole) }
 }
 
+pub fn hold_key(hole: Size) { @held_keys.add(hole) }
+
 // The hand on the keys takes over from any fingers that were put down some other way.
 pub fn press_key(hole: Size) {
   if @has_sticky_keys { return toggle_finger(hole) }
   stop_performing()
-  @held_keys.add(hole)
+  hold_key(hole)
+  @covering_keys = @held_keys
   @covered = @held_keys
 }
 
 pub fn release_key(hole: Size) {
-  if not @held_keys.has(hole) { return }
   @held_keys.swap_remove(hole)
+  if not @covering_keys.has(hole) { return }
+  @covering_keys.swap_remove(hole)
   @covered.swap_remove(hole)
 }
 
@@ -139,7 +147,7 @@ action perform(notes: List<(Grip, Duration)>) {
 }
 
 fn place_fingers(wanted: [Bool]) {
-  @held_keys = Set<Size>()
+  @covering_keys = Set<Size>()
   @covered = Set<Size>()
   for hole, is_covered in wanted {
     if is_covered { @covered.add(hole) }
@@ -158,7 +166,7 @@ task sound_selected_hole {
 
   stop_performing()
   hole = workshop.selected else return
-  if @strength is none and @held_keys.is_empty() {
+  if @strength is none and @covering_keys.is_empty() {
     puff(fingering.plain(hole, workshop.current.holes.size), :lower)
   }
 }

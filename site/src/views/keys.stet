@@ -1,4 +1,5 @@
 // The keys that cover the holes, both on the keyboard and on the screen.
+import browser
 import ../rules/breath
 import ../state/player
 
@@ -6,9 +7,14 @@ import ../state/player
 const codes: List<Text> = ["KeyS", "KeyD", "KeyF", "KeyJ", "KeyK", "KeyL", "Semicolon"]
 pub const caps: List<Text> = ["S", "D", "F", "J", "K", "L", ";"]
 
-pub fn key_down(event: KeyEvent) {
+// This hears a key before anything else does, since it's held even if a menu keeps it for itself.
+fn notice(event: KeyboardEvent) {
   // A Mac doesn't report keys that are let go while Command is down.
-  if event.meta { player.release_all_keys() }
+  if event.meta_key { return player.release_all_keys() }
+  if codes.find(event.code) is some(hole) { player.hold_key(hole) }
+}
+
+pub fn key_down(event: KeyEvent) {
   if event.in_text_field or event.ctrl or event.meta or event.alt { return }
   if codes.find(event.code) is some(hole) {
     event.prevent_default()
@@ -38,7 +44,7 @@ fn blow(event: KeyEvent) {
 }
 
 pub view Keys() {
-  <div class="keys">
+  <div class="keys" on.mount={window.on_keydown(event => notice(event), capture: true)}>
     <div class="caps" role="group" aria-label="Fingers">
       for hole, cap in caps key hole {
         // A second finger on a touch screen never clicks, so only the keyboard's click is used.
