@@ -166,3 +166,12 @@ pub fn play(tab: BrowserTab, fingers: Str, time: Duration, is_hard: Bool = false
   wait(time)
   for key in reverse keys { tab.key_up(key) }
 }
+
+pub fn tab_to(tab: BrowserTab, target: Str, keys: Str = "tab") {
+  for _ in 0..100 {
+    if tab.is_focused(target) { return }
+    tab.press(keys)
+  }
+
+  panic("the keyboard can reach every control")
+}

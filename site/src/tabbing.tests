@@ -1,19 +1,10 @@
 // What someone can do who has only a keyboard, and so has to Tab past other things to get anywhere.
-import test_tabs { BrowserTab, css, open_tab, wait }
-import ./steps { hole_notes }
+import test_tabs { css, open_tab, wait }
+import ./steps { hole_notes, tab_to }
 
 with test_tabs
 
 const tin_whistle = "/?whistle=2646_1133-28_1334-31_1547-32_1799-27_1940-40_2196-34"
-
-fn tab_to(tab: BrowserTab, target: Str, keys: Str = "tab") {
-  for _ in 0..100 {
-    if tab.is_focused(target) { return }
-    tab.press(keys)
-  }
-
-  panic("the keyboard can reach every control")
-}
 
 test "Plug fills the hole that was picked, after Shift+Tab has gone past the others" {
   tab = open_tab(tin_whistle)
