@@ -1,5 +1,5 @@
 // Space ticks a checkbox, and blows everywhere else.
-import test_tabs { BrowserTab, css }
+import test_tabs { BrowserTab, css, wait }
 import ./steps { heard, open_pattern, silence, tab_to }
 
 with test_tabs
@@ -31,4 +31,39 @@ test "the keyboard alone sets and clears each filter, in silence" {
   tab_to(tab, "Hide the list", keys: "shift+tab")
   tab.key_down("space")
   expect heard(tab).starts_with("C♯6")
+}
+
+fn ticked_count(tab: BrowserTab) -> Int { tab.count(css("[type=checkbox]:checked")) }
+
+test "on each control, Space either ticks it or blows, and stops blowing on the next control" {
+  set_time_limit(5m)
+  tab = open_pattern(:tabor)
+  tab.press_in("Hole 1", "enter")
+  for button in ["Show the list", "Filter by Kind"] { tab.click(button) }
+
+  wait(1s)
+  tab.focus("Start from")
+  var checkboxes = 0
+  while not tab.is_focused("Rows per page") {
+    if tab.count(css("[type=checkbox]:focus")) == 1 {
+      checkboxes += 1
+      tab.key_down("space")
+      tab.key_repeat("space")
+      expect heard(tab) == silence
+      tab.key_up("space")
+      expect ticked_count(tab) == 1
+      tab.press("shift+space")
+      tab.press("tab")
+    } else {
+      tab.key_down("space")
+      expect heard(tab) != silence
+      tab.press("tab")
+      tab.key_repeat("space")
+      tab.key_up("space")
+    }
+
+    expect heard(tab) == silence and ticked_count(tab) == 0
+  }
+
+  expect checkboxes == 2
 }
