@@ -64,8 +64,7 @@ view Listing() {
   ]
   live table = data_table.table(@rows, row => "id{row.holes}", @columns, default_sort: "pitch")
 
-  // The table's own controls need Space, so it doesn't blow from here.
-  <div class="listing" role="presentation" on.keydown.space={event.stop_propagation()}>
+  <div class="listing">
     <div class="row filters">
       for filtered in @columns.filter(it => it.filter) key filtered.field {
         <data_table.Filter table={@table} field={filtered.field}/>

@@ -15,13 +15,17 @@ fn notice(event: KeyboardEvent) {
 }
 
 pub fn key_down(event: KeyEvent) {
+  // A breath mustn't work a control that the focus comes to while it goes on.
+  if event.code == "Space" and event.repeat { return event.prevent_default() }
   if event.in_text_field or event.ctrl or event.meta or event.alt { return }
   if codes.find(event.code) is some(hole) {
     event.prevent_default()
     if not event.repeat { player.press_key(hole) }
   } else if event.code == "Space" {
+    // A checkbox has no other key.
+    if is_on(browser.event_of(event.handle), "[type=checkbox]") { return }
     event.prevent_default()
-    if not event.repeat { blow(event) }
+    blow(event)
   } else if event.key == "Shift" and player.key_breath is not none {
     blow(event)
   }
@@ -37,6 +41,10 @@ pub fn key_up(event: KeyEvent) {
   } else if event.key == "Shift" and player.key_breath is not none {
     blow(event)
   }
+}
+
+fn is_on(event: Event?, selector: Literal) -> Bool {
+  event?.target?.as<Element>()?.matches(selector) == true
 }
 
 fn blow(event: KeyEvent) {
