@@ -67,3 +67,11 @@ test "on each control, Space either ticks it or blows, and stops blowing on the 
 
   expect checkboxes == 2
 }
+
+test "letting go of Space while a select is open stops the breath" {
+  tab = open_list()
+  tab.key_down("space")
+  tab.click("Rows per page")
+  tab.key_up("space")
+  expect heard(tab) == silence
+}
