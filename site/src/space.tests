@@ -1,6 +1,6 @@
 // Space ticks a checkbox, and blows everywhere else.
 import test_tabs { BrowserTab, css, wait }
-import ./steps { heard, open_pattern, silence, tab_to }
+import ./steps { fingers_down, heard, open_pattern, silence, tab_to }
 
 with test_tabs
 
@@ -74,4 +74,31 @@ test "letting go of Space while a select is open stops the breath" {
   tab.click("Rows per page")
   tab.key_up("space")
   expect heard(tab) == silence
+}
+
+test "no key is left down by one of the browser's own menus, however it's opened" {
+  set_time_limit(120s)
+  tab = open_list()
+  for way in ["click", "enter", "alt+down", "space", "right click"] {
+    tab.focus("Hide the list")
+    held = if way == "space" { ["s"][..] } else { ["s", "space"][..] }
+    for key in held { tab.key_down(key) }
+
+    expect fingers_down(tab) == "xooooo"
+    match way {
+      "click" => tab.click("Rows per page")
+      "right click" => tab.right_click(css(".catalog h2"))
+      else => tab.press_in("Rows per page", way)
+    }
+
+    // The page won't hear the keys go up, so it has to have let go of them by now.
+    expect heard(tab) == silence and fingers_down(tab) == "oooooo"
+    for key in held { tab.key_up(key) }
+
+    tab.press("escape")
+    tab.focus("Hide the list")
+    tab.key_down("d")
+    expect fingers_down(tab) == "oxoooo"
+    tab.key_up("d")
+  }
 }
