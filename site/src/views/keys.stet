@@ -7,11 +7,23 @@ import ../state/player
 const codes: List<Text> = ["KeyS", "KeyD", "KeyF", "KeyJ", "KeyK", "KeyL", "Semicolon"]
 pub const caps: List<Text> = ["S", "D", "F", "J", "K", "L", ";"]
 
+const opens_a_select: List<Text> = ["Enter", " ", "ArrowUp", "ArrowDown", "F4"]
+
+// The page never hears of a key that's let go while one of the browser's own menus is open.
+fn watch_keys() {
+  window.on_keydown(event => notice(event), capture: true)
+  window.on_mousedown(event => if is_on(event, "select") { player.release_all_keys() })
+  window.on_contextmenu(_ => player.release_all_keys())
+}
+
 // This hears a key before anything else does, since it's held even if a menu keeps it for itself.
 fn notice(event: KeyboardEvent) {
   // A Mac doesn't report keys that are let go while Command is down.
   if event.meta_key { return player.release_all_keys() }
-  if codes.find(event.code) is some(hole) { player.hold_key(hole) }
+  if codes.find(event.code) is some(hole) { return player.hold_key(hole) }
+  if is_on(event, "select") and opens_a_select.has(event.key) and not event.repeat {
+    player.release_all_keys()
+  }
 }
 
 pub fn key_down(event: KeyEvent) {
@@ -52,7 +64,7 @@ fn blow(event: KeyEvent) {
 }
 
 pub view Keys() {
-  <div class="keys" on.mount={window.on_keydown(event => notice(event), capture: true)}>
+  <div class="keys" on.mount={watch_keys()}>
     <div class="caps" role="group" aria-label="Fingers">
       for hole, cap in caps key hole {
         // A second finger on a touch screen never clicks, so only the keyboard's click is used.
