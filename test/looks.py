@@ -57,6 +57,8 @@ def click(tab, selector, then):
 @contextlib.contextmanager
 def open_whistle(site, blueprint):
     with open_tab(f"{site}/?whistle={blueprint}", "") as tab:
+        # A click could miss while the page scrolls smoothly.
+        tab.call("Emulation.setEmulatedMedia", features=[{"name": "prefers-reduced-motion", "value": "reduce"}])
         wait_for(tab, ".hole")
         yield tab
 

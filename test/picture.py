@@ -18,7 +18,9 @@ MEASURE = """async (png, boxes) => {
 def luminances(tab, boxes):
     """A box is x, y, width and height. One with no size is a single pixel."""
     tab.evaluate("Promise.allSettled(document.getAnimations().map(it => it.finished))")
-    png = tab.call("Page.captureScreenshot", optimizeForSpeed=True)["data"]
+    right, bottom = (int(max(box[axis] + box[axis + 2] for box in boxes)) + 2 for axis in (0, 1))
+    clip = {"x": 0, "y": 0, "width": right, "height": bottom, "scale": 1}
+    png = tab.call("Page.captureScreenshot", clip=clip, optimizeForSpeed=True)["data"]
     return tab.evaluate(f"({MEASURE})({png!r}, {json.dumps(boxes)})")
 
 
