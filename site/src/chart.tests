@@ -1,7 +1,8 @@
 import test_tabs { BrowserTab, css, open_tab, wait }
 import ./rules/blueprint { Pattern }
 import ./steps {
-  charted, choose, drill_at, fingers_down, hard_part, heard, normal_part, silence, tally,
+  charted, checkbox, choose, drill_at, fingers_down, hard_part, heard, normal_part, open_pattern,
+  silence, tally,
 }
 
 with test_tabs
@@ -121,4 +122,21 @@ test "the list has every fingering in order of pitch, and plays one that isn't c
   ]
   tab.click("covered: none")
   expect heard(tab) == "F♯5 +33¢ 754.2 Hz"
+}
+
+test "a filtered list plays its own rows, and follows the tolerance" {
+  tab = open_pattern(:tin)
+  tab.click("Show the list")
+  for (filter, choice) in [("Kind", "Odd"), ("Charted", "Yes")] {
+    for control in ["Filter by {filter}", checkbox(choice), css(".catalog h2")] {
+      tab.click(control)
+    }
+  }
+
+  cells = css("tbody td:nth-child(-n + 3)")
+  expect tab.texts(cells).join(" ") == "●●○●●● G♯5 +6¢ ●○●●●○ B♭5 −15¢ ○●○●●● C6 −4¢"
+  tab.click(css("tbody tr:first-child .overblown"))
+  expect fingers_down(tab) == "xxoxxx" and heard(tab).starts_with("A6 +47¢")
+  tab.click("±10¢")
+  expect tab.texts(cells).join(" ") == "●●○●●● G♯5 +6¢ ○●○●●● C6 −4¢"
 }

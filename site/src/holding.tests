@@ -1,7 +1,7 @@
 // Pressing a finger key covers exactly the holes whose keys are held.
 import random
 import test_tabs { BrowserTab, css, wait }
-import ./steps { card_for, fingers_down, heard, open_pattern }
+import ./steps { card_for, fingers_down, heard, open_pattern, silence }
 
 with test_tabs
 
@@ -123,4 +123,16 @@ test "whatever has come between, a finger key covers exactly the holes whose key
     flip(tab, edit held, hole)
     expect fingers_down(tab) == held.map(is_held => if is_held { "x" } else { "o" }).join("")
   }
+}
+
+test "Command lets go of every key, and those that are still down don't count again" {
+  tab = open_pattern(:tin)
+  for key in ["s", "d", "space"] { tab.key_down(key) }
+
+  expect fingers_down(tab) == "xxoooo" and heard(tab).starts_with("A5 ±0¢")
+  tab.key_down("meta")
+  expect fingers_down(tab) == "oooooo" and heard(tab) == silence
+  tab.key_up("meta")
+  tab.key_down("f")
+  expect fingers_down(tab) == "ooxooo"
 }

@@ -169,3 +169,14 @@ test "a slider's change is saved even if the touch is interrupted" {
   tab.reload()
   expect tab.value("Tube") == shown
 }
+
+test "a link that you've changed stays yours when Undo takes the change back" {
+  tab = open_tab("/?whistle=3000_2000-30")
+  tab.click("Lower")
+  expect tab.value("Tube") == "3195"
+  tab.click("Undo")
+  expect tab.value("Tube") == "3000"
+  choose(tab, "A plain tube")
+  tab.reload()
+  expect listed(tab) == ["Yours, 300.0 mm: C5 F5"]
+}

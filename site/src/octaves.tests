@@ -88,3 +88,14 @@ test "each hole shows how far a hard breath is from the octave of the note that 
   expect tab.texts(css("#hole-2 text")) == ["A5", "+7¢", "−23¢"]
   expect tab.attribute(css("#hole-2"), "aria-description") == "−23¢ from its octave, blown hard"
 }
+
+test "while you hold Space, a card places the fingers, and your own breath is heard and marked" {
+  tab = open_pattern(:tin)
+  tab.key_down("space")
+  tab.click(card_for("D6", part: hard_part))
+  expect fingers_down(tab) == "xxxxxx" and heard(tab).starts_with("D5 ±0¢")
+  expect marked(tab) == ["D5"]
+  wait(1s)
+  tab.key_down("shift")
+  expect heard(tab).starts_with("D6 +1¢") and marked(tab) == ["D6"]
+}

@@ -1,6 +1,6 @@
 // A press on the bench takes hold of the hole that it's on.
 import test_tabs { BrowserTab, css, open_blank_tab, open_tab }
-import ./steps { bench, shown_whistle }
+import ./steps { bench, picked, shown_whistle }
 
 with test_tabs
 
@@ -21,8 +21,6 @@ fn click(tab: BrowserTab, x: F64) {
   tab.pointer_down()
   tab.pointer_up()
 }
-
-fn picked(tab: BrowserTab) -> Text { tab.texts(css(".selection strong")).join("") }
 
 test "a finger on the middle of a hole picks it, and not the next one" {
   // This tube is 220 mm long and is drawn 880 wide from x = 100, so a millimeter is 4.

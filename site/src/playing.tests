@@ -174,3 +174,18 @@ test "each of the seven keys covers its own hole, and no other" {
     tab.key_up(key)
   }
 }
+
+test "the arrow keys take the breath up into the upper octave, and down until it stops" {
+  tab = open_tab("/")
+  tab.focus(pad)
+  for (key, presses, sound) in [
+    ("up", 12, "D5 +16¢"),
+    ("up", 2, "D6 ±0¢"),
+    ("down", 13, "D5 −32¢"),
+    ("down", 1, silence),
+  ] {
+    for _ in 0..presses { tab.press(key) }
+
+    expect heard(tab).starts_with(sound)
+  }
+}

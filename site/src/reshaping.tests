@@ -1,5 +1,7 @@
 import test_tabs { BrowserTab, css, open_tab }
-import ./steps { aim_at, bench, charted, drill_at, holes, take_hold_at }
+import ./steps {
+  aim_at, bench, charted, drill_at, hole_notes, holes, open_pattern, picked, take_hold_at,
+}
 
 with test_tabs
 
@@ -132,4 +134,22 @@ test "playing while a plugged hole's neighbor has the focus doesn't pick that on
   tab.press_in("Hole 1", "delete")
   tab.press("s")
   expect holes(tab) == [first_hole] and not tab.is_visible("Plug")
+}
+
+test "Undo keeps a nudged hole picked, and a held Backspace plugs just that one" {
+  tab = open_pattern(:tin)
+  tab.click(css("#hole-2 .opening"))
+  tab.press("right")
+  expect holes(tab)[2] == "6.4 mm wide at 155.2 mm, A5 −4¢"
+  tab.click("Undo")
+  expect holes(tab)[2].starts_with("6.4 mm wide at 154.7 mm") and picked(tab) == "Hole 3"
+  tab.focus("Hole 3")
+  tab.key_down("backspace")
+  for _ in 0..3 { tab.key_repeat("backspace") }
+
+  tab.key_up("backspace")
+  expect hole_notes(tab) == ["C♯6", "B5", "G5", "F♯5", "E5"]
+  expect tab.texts(css(".hole .cents")) == ["−15¢", "−45¢", "±0¢", "+1¢", "+1¢"]
+  tab.click("Undo")
+  expect holes(tab).size == 6 and picked(tab) == ""
 }

@@ -140,3 +140,22 @@ test "a second finger that lands on a slider, before or during a scroll, changes
 
   expect (on_bench(tab), tab.stored_keys(:local), tab.stored(:local, "whistle")) == before
 }
+
+test "Escape cancels a finger that's resting on a slider, and the next tap works" {
+  tab = open_on_phone()
+  box = tab.bounding_box("Tube")
+  (x, y) = (box.width * 0.95, box.height / 2.0)
+  tab.finger_down("Tube", x, y)
+  expect tab.value("Tube") == "2646"
+  tab.press("escape")
+  tab.finger_up()
+  expect tab.value("Tube") == "2646"
+
+  // The only step for Undo is the one that brought the tin whistle.
+  tab.click("Undo")
+  expect on_bench(tab) == "2655" and tab.is_disabled("Undo")
+  tab.click("Redo")
+  tab.finger_down("Tube", x, y)
+  tab.finger_up()
+  expect steps.shown_whistle(tab).length > 3800
+}

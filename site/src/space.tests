@@ -1,6 +1,6 @@
 // Space ticks a checkbox, and blows everywhere else.
 import test_tabs { BrowserTab, css, wait }
-import ./steps { fingers_down, heard, open_pattern, silence, tab_to }
+import ./steps { checkbox, fingers_down, heard, open_pattern, silence, tab_to }
 
 with test_tabs
 
@@ -9,8 +9,6 @@ fn open_list() -> BrowserTab {
   tab.click("Show the list")
   tab
 }
-
-fn checkbox(label: Str) -> Text { css("[type=checkbox][aria-label='{label}']") }
 
 test "the keyboard alone sets and clears each filter, in silence" {
   set_time_limit(120s)

@@ -19,6 +19,8 @@ pub fn drill_at(tab: BrowserTab, millimeters: F64) {
 
 pub fn hole_notes(tab: BrowserTab) -> List<Text> { tab.texts(css(".hole .note")) }
 
+pub fn picked(tab: BrowserTab) -> Text { tab.texts(css(".selection strong")).join("") }
+
 // The selectors for the two parts of the chart.
 pub const normal_part = "#blown-normally"
 pub const hard_part = "#blown-hard"
@@ -34,6 +36,8 @@ pub fn card_for(note: Str, part: Str = normal_part) -> Text {
 pub fn tally(tab: BrowserTab, part: Str = normal_part) -> Text {
   tab.texts(css("{part} .tally")).join("")
 }
+
+pub fn checkbox(label: Str) -> Text { css("[type=checkbox][aria-label='{label}']") }
 
 pub fn open_pattern(pattern: Pattern) -> BrowserTab { open_tab("/?whistle={pattern.text}") }
 
