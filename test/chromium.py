@@ -6,7 +6,9 @@ import http.server
 import json
 import os
 import shutil
+import signal
 import subprocess
+import sys
 import tempfile
 import threading
 import time
@@ -20,8 +22,11 @@ class QuietHandler(http.server.SimpleHTTPRequestHandler):
 
 
 @contextlib.contextmanager
-def serve(folder):
-    handler = functools.partial(QuietHandler, directory=folder)
+def built_site(time_limit=240):
+    """Serves the built site and gives its address. The script fails after `time_limit` seconds."""
+    signal.signal(signal.SIGALRM, lambda *_: sys.exit("The browser stopped answering."))
+    signal.alarm(time_limit)
+    handler = functools.partial(QuietHandler, directory=os.environ["SITE"])
     with http.server.ThreadingHTTPServer(("127.0.0.1", 0), handler) as server:
         threading.Thread(target=server.serve_forever, daemon=True).start()
         try:
@@ -40,7 +45,7 @@ def find_chromium():
 
 
 @contextlib.contextmanager
-def open_tab(address, first_script):
+def open_tab(address, first_script=""):
     """Starts a browser of its own, and runs `first_script` before any of the page's."""
     browser_reads, we_write = os.pipe()
     we_read, browser_writes = os.pipe()
@@ -88,8 +93,7 @@ class Tab:
         self.call("Page.enable")
         self.call("Page.addScriptToEvaluateOnNewDocument", source=first_script)
         self.call("Page.navigate", url=address)
-        while not self.texts("main"):
-            time.sleep(0.05)
+        self.wait_for("main")
 
     def call(self, method, **params):
         self.last_id += 1
@@ -117,6 +121,10 @@ class Tab:
     def texts(self, selector):
         return self.evaluate(f"[...document.querySelectorAll({selector!r})].map(it => it.innerText)")
 
+    def wait_for(self, selector):
+        while not self.texts(selector):
+            time.sleep(0.05)
+
     def mouse(self, kind, selector, index=0, height=0.5):
         """Acts on the middle of an element, or at some share of its height from the bottom."""
         box = self.evaluate(
@@ -129,6 +137,14 @@ class Tab:
     def click(self, selector, index=0):
         self.mouse("mousePressed", selector, index)
         self.mouse("mouseReleased", selector, index)
+
+    def start_from(self, title):
+        """Picks a ready-made whistle that has holes."""
+        self.click(".actions button")
+        self.wait_for("[role=menuitem]")
+        self.evaluate("Promise.allSettled(document.getAnimations().map(it => it.finished))")
+        self.click("[role=menuitem]", self.texts("[role=menuitem]").index(title))
+        self.wait_for(".hole")
 
     def key(self, kind, key, code):
         if key == "Shift":

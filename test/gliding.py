@@ -1,12 +1,8 @@
 #!/usr/bin/env python3
 """Stops a gliding page with a finger on a slider. In a page test, nothing glides."""
-import os
-import signal
-import sys
 import time
 
-sys.dont_write_bytecode = True
-from chromium import open_tab, serve
+from chromium import built_site, open_tab
 
 # Gives the page room for a long glide, and keeps the Tube slider where the finger will land.
 ARRANGE = """
@@ -42,7 +38,7 @@ def tap_tube(tab):
 
 def stop_a_glide(site):
     """Returns False if a busy machine let the glide end before the finger landed."""
-    with open_tab(site, "") as tab:
+    with open_tab(site) as tab:
         tab.call("Emulation.setTouchEmulationEnabled", enabled=True)
         tab.evaluate(ARRANGE)
         time.sleep(0.5)
@@ -58,8 +54,6 @@ def stop_a_glide(site):
         return True
 
 
-signal.signal(signal.SIGALRM, lambda *_: sys.exit("The browser stopped answering."))
-signal.alarm(240)
-with serve(os.environ["SITE"]) as site:
+with built_site() as site:
     if not any(stop_a_glide(site) for _ in range(10)):
         raise SystemExit("The page never glided for long enough to be stopped.")

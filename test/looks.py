@@ -1,21 +1,15 @@
 #!/usr/bin/env python3
 """Looks at the built page on the screen, on paper and in high contrast, which a page test can't see."""
 import contextlib
-import os
 import random
 import re
-import signal
 import sys
-import time
 from typing import NamedTuple
 
-sys.dont_write_bytecode = True
-from chromium import open_tab, serve
+from chromium import built_site, open_tab
 from picture import each, faint_labels, filled, fingerings, ringed
 
-TIN_WHISTLE = "2646_1133-28_1334-31_1547-32_1799-27_1940-40_2196-34"
-SEVEN_HOLES = "3008_1199-29_1498-39_1725-26_1957-19_2175-16_2496-31_2738-40"
-FOUR_HOLES = "3008_1232-29_1779-20_1938-18_2487-29"
+TIN_WHISTLE = "A tin whistle in D"
 
 # A browser that prints without background graphics keeps just those that a style insists on.
 DROP_BACKGROUND = """getComputedStyle(it).printColorAdjust == "exact"
@@ -43,23 +37,18 @@ def expect(what, seen, wanted):
         failures.append(f"{what}: expected {wanted}, but saw {seen}")
 
 
-def wait_for(tab, selector):
-    while not tab.texts(selector):
-        time.sleep(0.05)
-
-
 def click(tab, selector, then):
-    wait_for(tab, selector)
+    tab.wait_for(selector)
     tab.click(selector)
-    wait_for(tab, then)
+    tab.wait_for(then)
 
 
 @contextlib.contextmanager
-def open_whistle(site, blueprint):
-    with open_tab(f"{site}/?whistle={blueprint}", "") as tab:
+def open_pattern(site, title):
+    with open_tab(site) as tab:
         # A click could miss while the page scrolls smoothly.
         tab.call("Emulation.setEmulatedMedia", features=[{"name": "prefers-reduced-motion", "value": "reduce"}])
-        wait_for(tab, ".hole")
+        tab.start_from(title)
         yield tab
 
 
@@ -87,7 +76,7 @@ def cards_in(tab, part):
 
 
 def the_tin_whistle_looks_as_it_should(site):
-    with open_whistle(site, TIN_WHISTLE) as tab:
+    with open_pattern(site, TIN_WHISTLE) as tab:
         click(tab, "[aria-label='Learn it: Hot Cross Buns']", then="#notes")
         click(tab, "[aria-label='2 more for F♯5']", then=".others")
         for medium in [PAPER, HIGH_CONTRAST]:
@@ -107,13 +96,13 @@ def play(tab, keys, then):
     held = [(key, f"Key{key.upper()}") for key in keys] + [(" ", "Space")]
     for key in held:
         tab.key("keyDown", *key)
-    wait_for(tab, then)
+    tab.wait_for(then)
     for key in reversed(held):
         tab.key("keyUp", *key)
 
 
 def the_mark_moves_on_in_high_contrast(site, look):
-    with open_whistle(site, TIN_WHISTLE) as tab:
+    with open_pattern(site, TIN_WHISTLE) as tab:
         click(tab, "[aria-label='Learn it: Hot Cross Buns']", then="#notes")
         with shown_on(tab, HIGH_CONTRAST, look) as where:
             notes = "#notes li:nth-child(-n + 3)"
@@ -132,16 +121,16 @@ def spell(covered):
     return "".join("●" if it else "○" for it in covered)
 
 
-def every_fingering_shows_the_holes_that_it_covers(site, blueprint):
-    rng = random.Random(blueprint)
-    with open_whistle(site, blueprint) as tab:
+def every_fingering_shows_the_holes_that_it_covers(site, title):
+    rng = random.Random(title)
+    with open_pattern(site, title) as tab:
         click(tab, ".learn", then="#notes")
         tab.click(".more", rng.randrange(len(tab.texts(".more"))))
         tab.click(".hole .opening", rng.randrange(1, len(tab.texts(".hole"))))
-        wait_for(tab, ".selection")
+        tab.wait_for(".selection")
 
         # The hole's puff leaves some fingers down. Its wave moves until it's over.
-        wait_for(tab, ".tuner .silent")
+        tab.wait_for(".tuner .silent")
         fingers = spell(each(tab, ".cap:enabled", "it.ariaPressed == 'true'"))
         expect("the fingers are mixed", set(fingers), {"●", "○"})
 
@@ -162,13 +151,11 @@ def every_fingering_shows_the_holes_that_it_covers(site, blueprint):
                         expect(f"{where}: the keys", spell(filled(tab, ".cap:enabled")), fingers)
 
 
-signal.signal(signal.SIGALRM, lambda *_: sys.exit("The browser stopped answering."))
-signal.alarm(600)
-with serve(os.environ["SITE"]) as site:
+with built_site(time_limit=600) as site:
     the_tin_whistle_looks_as_it_should(site)
     for look in ["light", "dark"]:
         the_mark_moves_on_in_high_contrast(site, look)
-    for blueprint in [SEVEN_HOLES, FOUR_HOLES]:
-        every_fingering_shows_the_holes_that_it_covers(site, blueprint)
+    for title in ["Every semitone on seven holes", "A whole scale on four holes"]:
+        every_fingering_shows_the_holes_that_it_covers(site, title)
 if failures:
     sys.exit("\n".join(failures))

@@ -1,16 +1,11 @@
 #!/usr/bin/env python3
 """Listens to what the built page sends to the speaker, which a page test can't hear."""
 import math
-import os
 import re
-import signal
-import sys
 import time
 
-sys.dont_write_bytecode = True
-from chromium import open_tab, serve
+from chromium import built_site, open_tab
 
-TIN_WHISTLE = "/?whistle=2646_1133-28_1334-31_1547-32_1799-27_1940-40_2196-34"
 MUTE = "[aria-label=Mute]"
 
 # Stands in for a device with this sample rate, and puts a recorder in front of its speaker.
@@ -88,6 +83,8 @@ def expect_note(tab, what, hertz):
 
 
 def every_card_sounds_its_pitch(tab):
+    tab.start_from("A tin whistle in D")
+
     # A card's fingers stay down after its puff, so a steady breath gives time to listen.
     tab.click(".mouth button.toggle")
     for part, breath in [("#blown-normally", 0.45), ("#blown-hard", 0.76)]:
@@ -127,13 +124,11 @@ def the_pad_blows_even_after_the_browser_suspends_the_sound(tab):
     expect_note(tab, "a hard breath after a suspension", 1174.7)
 
 
-signal.signal(signal.SIGALRM, lambda *_: sys.exit("The browser stopped answering."))
-signal.alarm(240)
-with serve(os.environ["SITE"]) as site:
-    for check, path, sample_rate in [
-        (every_card_sounds_its_pitch, TIN_WHISTLE, 44_100),
-        (the_keys_blow_and_mute_silences, "/", 48_000),
-        (the_pad_blows_even_after_the_browser_suspends_the_sound, "/", 32_000),
+with built_site() as site:
+    for check, sample_rate in [
+        (every_card_sounds_its_pitch, 44_100),
+        (the_keys_blow_and_mute_silences, 48_000),
+        (the_pad_blows_even_after_the_browser_suspends_the_sound, 32_000),
     ]:
-        with open_tab(site + path, EAR % sample_rate) as tab:
+        with open_tab(site, EAR % sample_rate) as tab:
             check(tab)
