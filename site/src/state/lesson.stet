@@ -1,6 +1,7 @@
 // The tune that's being learned, and how far the player has got.
 import ../rules/practice { Practice }
 import ../rules/tunes { Step, Tune }
+import ./charting
 import ./player
 import ./repertoire
 import ./workshop
@@ -21,12 +22,12 @@ pub fn open(chosen: Tune) {
 pub fn close() { @tune = none }
 
 fn start_again() {
-  @progress = Practice(@steps.map(step => step.note), workshop.tolerance)
+  @progress = Practice(@steps.map(step => step.note), charting.tolerance)
   listen()
 }
 
 task follow_changes {
-  restart on @tune, workshop.current, workshop.tolerance, repertoire.preference
+  restart on @tune, workshop.current, charting.tolerance, repertoire.preference
 
   start_again()
 }

@@ -4,6 +4,7 @@ import ../rules/breath { Breath }
 import ../rules/fingering { Fingering }
 import ../rules/practice { Effort }
 import ../rules/tunes { Grip, Step, Tune }
+import ./charting
 import ./workshop
 
 const puff_time = 900ms
@@ -173,7 +174,7 @@ task sound_selected_hole {
 
 // A tighter tolerance may lock the tune that's playing, and take its Stop button away.
 task stop_for_new_tolerance {
-  restart on workshop.tolerance
+  restart on charting.tolerance
 
   stop_performing()
 }

@@ -4,9 +4,7 @@
 // has been settled.
 import extra/undo
 import widgets/toasts
-import ../rules/acoustics { Register }
 import ../rules/blueprint { Pattern }
-import ../rules/chart { Entry, Tolerance }
 import ../rules/collection { Item }
 import ../rules/maker
 import ../rules/transposing { Direction }
@@ -17,7 +15,6 @@ pub const bit_radius = 32
 
 pub var current = shelf.saved() else Pattern.plain.build()
 pub var selected: Size? = none
-pub var tolerance: Tolerance = 25
 
 // The selected hole as it was when the pointer took hold of it, for as long as that drag lasts.
 pub var grabbed: Hole? = none
@@ -35,9 +32,6 @@ data Version { whistle: Whistle, reached_by: Step, saved_as: List<Item>, is_borr
 var settled = as_opened(@current)
 var history = undo.History<Version>.new()
 
-pub live trials = chart.try_every_fingering(@current)
-live normal_entries = chart.entries(@trials, :lower, @tolerance)
-live hard_entries = chart.entries(@trials, :upper, @tolerance)
 pub live can_undo = @history.can_undo()
 pub live can_redo = @history.can_redo()
 
@@ -45,14 +39,6 @@ table explain(refusal: Refusal) -> Str {
   :no_fingers_left => "Seven holes is the most. Plug one to drill another."
   :off_the_tube    => "A hole has to fit on the bare brass."
   :too_close       => "That's too close to another hole."
-}
-
-// One part of the chart.
-pub fn entries(register: Register) -> List<Entry> {
-  match register {
-    :lower => @normal_entries
-    :upper => @hard_entries
-  }
 }
 
 fn as_opened(whistle: Whistle) -> Version {
@@ -153,8 +139,6 @@ fn save() {
   if @settled.is_borrowed { return shelf.open_with(@current) }
   @settled.saved_as = shelf.save(@current, @settled.saved_as)
 }
-
-pub fn set_tolerance(cents: Tolerance) { @tolerance = cents }
 
 // Ends any drag, and keeps what it did.
 pub fn settle() {

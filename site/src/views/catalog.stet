@@ -4,8 +4,8 @@ import extra/data_table { column }
 import ../rules/chart { Trial }
 import ../rules/fingering { Fingering, oddness, spelled, spoken }
 import ../rules/pitch { Pitch, cents_from, nearest_note }
+import ../state/charting
 import ../state/player
-import ../state/workshop
 
 data Row {
   holes: Text,
@@ -51,8 +51,8 @@ pub view Catalog() {
 }
 
 view Listing() {
-  live charted = workshop.entries(:lower).filter_map(entry => entry.trial)
-  live rows = workshop.trials.map(trial => row_for(trial, @charted.has(trial)))
+  live charted = charting.entries(:lower).filter_map(entry => entry.trial)
+  live rows = charting.trials.map(trial => row_for(trial, @charted.has(trial)))
   live columns = [
     column("holes", "Fingering", sortable: false),
     column("note", "Note", sortable: false, filter: true),

@@ -2,8 +2,8 @@
 import ../rules/chart { Entry, Tolerance, Trial }
 import ../rules/fingering { oddness }
 import ../rules/pitch { Note, cents_from, nearest_note }
+import ../state/charting
 import ../state/player
-import ../state/workshop
 import ./diagram { Diagram }
 import ../rules/acoustics { Register }
 
@@ -14,7 +14,7 @@ const blanks_per_cell = 6
 var opened: (Register, Note)? = none
 
 live has_emptied = @opened is some((register, note))
-  and not workshop.entries(register)
+  and not charting.entries(register)
     .any(entry => entry.note == note and not entry.others.is_empty())
 
 task close_empty_list {
@@ -49,8 +49,8 @@ pub view ChartView() {
           for cents in tolerances {
             <button
               class="small"
-              aria-pressed={cents == workshop.tolerance}
-              on.click={workshop.set_tolerance(cents)}
+              aria-pressed={cents == charting.tolerance}
+              on.click={charting.set_tolerance(cents)}
             >
               "±{cents}¢"
             </button>
@@ -73,11 +73,11 @@ pub view ChartView() {
 }
 
 view Tally(register: Register) {
-  charted = workshop.entries(register).filter_map(entry => entry.trial)
+  charted = charting.entries(register).filter_map(entry => entry.trial)
   odd_count = charted.count(trial => oddness(trial.fingering) > 0)
 
   <p class="tally">
-    "{workshop.trials.size.with_noun("fingering", "fingerings")} tried · "
+    "{charting.trials.size.with_noun("fingering", "fingerings")} tried · "
     "{charted.size.with_noun("note", "notes")} found · "
     <span class.odd-count={odd_count > 0}>"{odd_count} odd"</span>
   </p>
@@ -85,7 +85,7 @@ view Tally(register: Register) {
 
 view Cards(register: Register) {
   <ol class="cards">
-    for cell in in_cells(workshop.entries(register)) key cell[0].note {
+    for cell in in_cells(charting.entries(register)) key cell[0].note {
       <li class.stacked={cell.size > 1}>
         for entry in cell key entry.note {
           if entry.trial is some(trial) {
@@ -160,7 +160,7 @@ view Blank(note: Note, register: Register) {
 
   <div class="note-card blank">
     <strong>{pitch.note_name(note)}</strong>
-    if workshop.entries(other).any(entry => entry.note == note and entry.trial is not none) {
+    if charting.entries(other).any(entry => entry.note == note and entry.trial is not none) {
       <span class="advice">{advice}</span>
     } else {
       <span class="sr-only">"has no fingering"</span>
@@ -171,10 +171,10 @@ view Blank(note: Note, register: Register) {
 
 // Every fingering that's nearest to this note, on a strip from a quarter tone flat to one sharp.
 view Ticks(note: Note, register: Register, best: Int?) {
-  pitches = workshop.trials.map(trial => trial.pitch_in(register))
+  pitches = charting.trials.map(trial => trial.pitch_in(register))
 
   <svg class="ticks" viewBox="-52 0 104 16" preserveAspectRatio="none" aria-hidden="true">
-    <rect x={-workshop.tolerance} width={2 * workshop.tolerance} height="16"/>
+    <rect x={-charting.tolerance} width={2 * charting.tolerance} height="16"/>
     for i, sounded in pitches.filter(it => nearest_note(it) == note) key i {
       x = cents_from(note, sounded)
       <line x1={x} x2={x} y1="4" y2="12"/>
