@@ -2,18 +2,16 @@
 //
 // A drag or a slider changes the whistle many times, and only counts as one step for Undo once it
 // has been settled.
-import extra/undo
 import widgets/toasts
-import ../rules/blueprint { Pattern }
-import ../rules/collection { Item }
 import ../rules/maker
 import ../rules/transposing { Direction }
 import ../rules/whistle { Hole, Position, Refusal, Whistle }
+import ./history
 import ./shelf
 
 pub const bit_radius = 32
 
-pub var current = shelf.saved() else Pattern.plain.build()
+pub var current = history.settled
 pub var selected: Size? = none
 
 // The selected hole as it was when the pointer took hold of it, for as long as that drag lasts.
@@ -22,28 +20,10 @@ pub var grabbed: Hole? = none
 // How many times Escape or Undo has taken something back. A slider's drag is over once this rises.
 pub var takebacks = 0
 
-// A step changes the whistle on the bench, or puts another in its place and keeps it or not.
-type Step = change | swap | throw_away
-
-// `saved_as` is all that a change to this whistle may replace on the shelf. A whistle that's
-// borrowed, such as a friend's, isn't saved until it's changed.
-data Version { whistle: Whistle, reached_by: Step, saved_as: List<Item>, is_borrowed: Bool = false }
-
-var settled = as_opened(@current)
-var history = undo.History<Version>.new()
-
-pub live can_undo = @history.can_undo()
-pub live can_redo = @history.can_redo()
-
 table explain(refusal: Refusal) -> Str {
   :no_fingers_left => "Seven holes is the most. Plug one to drill another."
   :off_the_tube    => "A hole has to fit on the bare brass."
   :too_close       => "That's too close to another hole."
-}
-
-fn as_opened(whistle: Whistle) -> Version {
-  saved_as = shelf.items_like(whistle)
-  Version { whistle, reached_by: :swap, is_borrowed: saved_as.is_empty(), saved_as }
 }
 
 // The hole that the bit would make. A position beyond the tube is left for the whistle to refuse.
@@ -111,86 +91,53 @@ pub fn transpose(direction: Direction) {
 
 pub fn start_from(other: Whistle) {
   settle()
-  swap_for(Version { whistle: other, reached_by: :swap, saved_as: shelf.items_like(other) })
-  save()
-}
-
-// This asks the shelf, since another tab may have changed the whistle or thrown it away.
-pub fn is_saved() -> Bool {
-  shelf.items_like(@current).any(item => @settled.saved_as.has(item))
+  history.start_from(other)
+  show_another()
 }
 
 pub fn throw_away() {
   settle()
-  plain = Pattern.plain.build()
-  if not shelf.throw_away(@settled.saved_as, plain) { return }
-  swap_for(Version { whistle: plain, reached_by: :throw_away, saved_as: [] })
+  if history.throw_away() { show_another() }
 }
 
-fn swap_for(other: Version) {
+task open_link {
+  history.borrow(shelf.linked() else return)
+  show_another()
+}
+
+fn show_another() {
   @selected = none
-  if other.whistle == @current { return }
-  @history.record(@settled)
-  @settled = other
-  @current = other.whistle
-}
-
-fn save() {
-  if @settled.is_borrowed { return shelf.open_with(@current) }
-  @settled.saved_as = shelf.save(@current, @settled.saved_as)
+  @current = history.settled
 }
 
 // Ends any drag, and keeps what it did.
 pub fn settle() {
   @grabbed = none
-  if @current == @settled.whistle { return }
-  @history.record(@settled)
-  @settled = Version { whistle: @current, reached_by: :change, saved_as: @settled.saved_as }
-  save()
+  history.reshape(@current)
 }
 
 // Ends any drag, and takes back what it did.
 pub fn abandon() {
   @grabbed = none
   @takebacks += 1
-  @current = @settled.whistle
+  @current = history.settled
 }
 
 pub fn step_back() {
   settle()
   @takebacks += 1
-  before = @settled
-  if @history.undo(edit @settled) { show_settled(before, before.reached_by) }
+  history.step_back()
+  show_step()
 }
 
 pub fn step_forward() {
   settle()
-  before = @settled
-  if not @history.redo(edit @settled) { return }
-  if @settled.reached_by == :throw_away
-      and not shelf.throw_away(before.saved_as, @settled.whistle) {
-    @history.undo(edit @settled)
-    return
-  }
-
-  show_settled(before, @settled.reached_by)
+  history.step_forward()
+  show_step()
 }
 
-fn show_settled(before: Version, step: Step) {
-  if @settled.whistle.holes.size != @current.holes.size { @selected = none }
-  @current = @settled.whistle
-  if step == :change {
-    @settled.saved_as = before.saved_as
-    @settled.is_borrowed = false
-  }
-
-  save()
-}
-
-// Looking at a friend's whistle doesn't replace the saved one, and Undo goes back to that. It's
-// another whistle even if it has the same shape.
-task open_link {
-  whistle = shelf.linked() else return
-  linked = Version { whistle, reached_by: :swap, saved_as: [], is_borrowed: true }
-  if whistle == @current { @settled = linked } else { swap_for(linked) }
+// A hole stays picked unless the holes may have been renumbered.
+fn show_step() {
+  if history.settled.holes.size != @current.holes.size { @selected = none }
+  @current = history.settled
 }

@@ -5,6 +5,7 @@ import ../rules/blueprint { Pattern }
 import ../rules/maker
 import ../rules/pitch
 import ../rules/whistle { Whistle }
+import ../state/history
 import ../state/shelf
 import ../state/speaker
 import ../state/workshop
@@ -33,7 +34,7 @@ pub view Masthead() {
         class="ghost icon"
         aria-label="Undo"
         data-tip="Undo"
-        disabled={not workshop.can_undo}
+        disabled={not history.can_undo}
         on.click={workshop.step_back()}
       >
         <Icon name={icons.undo_2}/>
@@ -42,7 +43,7 @@ pub view Masthead() {
         class="ghost icon"
         aria-label="Redo"
         data-tip="Redo"
-        disabled={not workshop.can_redo}
+        disabled={not history.can_redo}
         on.click={workshop.step_forward()}
       >
         <Icon name={icons.redo_2}/>
@@ -64,7 +65,7 @@ pub view Masthead() {
 // Undo changes the whistle meanwhile.
 view SavedWhistles() {
   var saved = shelf.all_saved()
-  var can_throw_away = workshop.is_saved()
+  var can_throw_away = history.is_saved(workshop.current)
   live others = @saved.filter(whistle => whistle != workshop.current)
 
   <hr/>
