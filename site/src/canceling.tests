@@ -58,6 +58,15 @@ test "a slider still has the keys after Escape, whether or not that canceled a d
   }
 }
 
+test "a slider whose drag was canceled doesn't take the focus when it comes back for another hole" {
+  tab = open_tab("/")
+  drill_at(tab, 218.0)
+  drag_and_escape(tab, each("Position", "Width"))
+  for button in ["Plug", "Drill a hole"] { tab.click(button) }
+
+  expect tab.is_visible("Position") and tab.is_focused("Drill a hole")
+}
+
 // A mouse or a finger, which stays level with the middle of a control.
 data Hand { tab: BrowserTab, control: Text, is_finger: Bool }
 

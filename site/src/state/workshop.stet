@@ -6,6 +6,7 @@ import widgets/toasts
 import ../rules/maker
 import ../rules/transposing { Direction }
 import ../rules/whistle { Hole, Position, Refusal, Whistle }
+import ./dragging
 import ./history
 import ./shelf
 
@@ -13,12 +14,6 @@ pub const bit_radius = 32
 
 pub var current = history.settled
 pub var selected: Size? = none
-
-// The selected hole as it was when the pointer took hold of it, for as long as that drag lasts.
-pub var grabbed: Hole? = none
-
-// How many times Escape or Undo has taken something back. A slider's drag is over once this rises.
-pub var takebacks = 0
 
 table explain(refusal: Refusal) -> Str {
   :no_fingers_left => "Seven holes is the most. Plug one to drill another."
@@ -51,11 +46,6 @@ pub fn select(index: Size) {
   if @selected == index { return }
   settle()
   @selected = index
-}
-
-pub fn grab(index: Size) {
-  select(index)
-  @grabbed = @current.holes[index]
 }
 
 pub fn move_selected(position: Int) { @current.move(@selected else return, position) }
@@ -110,22 +100,22 @@ fn show_another() {
   @current = history.settled
 }
 
-// Ends any drag, and keeps what it did.
+// Makes one step of all that's changed since the last. A hole's drag ends here, since the next step
+// may renumber the holes or move them.
 pub fn settle() {
-  @grabbed = none
+  dragging.end_hole_drag()
   history.reshape(@current)
 }
 
 // Ends any drag, and takes back what it did.
 pub fn abandon() {
-  @grabbed = none
-  @takebacks += 1
+  dragging.cancel_all()
   @current = history.settled
 }
 
 pub fn step_back() {
   settle()
-  @takebacks += 1
+  dragging.cancel_all()
   history.step_back()
   show_step()
 }

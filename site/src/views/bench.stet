@@ -2,8 +2,8 @@
 import ../rules/maker
 import ../rules/pitch
 import ../rules/whistle
+import ../state/dragging
 import ../state/workshop
-import ./dragging
 import ./drawing { Scale, in_millimeters }
 import ./lettering { Magnified }
 import ./tube { Ruler, Tube }
@@ -45,8 +45,8 @@ fn position_under(event: PointerEvent) -> Int? {
 }
 
 fn hover(event: PointerEvent) {
-  dragging.follow(event, @scale.size_of(1) * event.width / drawing.width)
-  @aim = if event.touch or workshop.grabbed is not none { none } else { position_under(event) }
+  dragging.follow_hole(event, @scale.size_of(1) * event.width / drawing.width)
+  @aim = if event.touch or dragging.is_holding_hole { none } else { position_under(event) }
 }
 
 // The new hole takes the focus, as an old one does when it's clicked, so that it has the keys.
@@ -93,8 +93,8 @@ pub view Bench() {
     aria-label="The whistle, from above"
     class.aiming={@aim is not none}
     on.pointermove={hover(event)}
-    on.pointerup={dragging.drop(event)}
-    on.pointercancel={dragging.cancel(event)}
+    on.pointerup={dragging.release_hole(event)}
+    on.pointercancel={dragging.release_hole(event, is_interrupted: true)}
     on.pointerleave={@aim = none}
   >
     <Tube scale={@scale}/>
@@ -155,7 +155,7 @@ view DrilledHole(index: Size, hole: whistle.Hole) {
     aria-valuetext="{in_millimeters(2 * hole.radius)} wide at {in_millimeters(hole.position)}, {pitch.describe(sounded)}"
     aria-description="{hard_cents} from its octave, blown hard"
     on.keydown={nudge(index, event)}
-    on.pointerdown={dragging.take_hold(index, event)}
+    on.pointerdown={dragging.press_hole(index, event)}
     on.pointermove={}
   >
     <path

@@ -3,6 +3,7 @@ import browser
 import icons { Icon }
 import ../rules/transposing { Direction }
 import ../rules/whistle { Hole }
+import ../state/dragging { Slider }
 import ../state/workshop
 import ./drawing { in_millimeters }
 
@@ -12,13 +13,12 @@ live is_full = workshop.current.holes.size == whistle.max_holes
 pub view Tools() {
   <div class="tools">
     <div class="cluster">
-      <Slider
-        label="Tube"
+      <SliderField
+        slider={:tube}
         tenths={workshop.current.length}
         low={whistle.min_length}
         high={whistle.max_length}
         step={1}
-        on.slide={workshop.cut(value)}
       />
       <div class="pair">
         <KeyChange label="Lower" way="down" direction={:lower}/>
@@ -50,21 +50,19 @@ view KeyChange(label: Str, way: Str, direction: Direction) {
 view HoleTools(index: Size, hole: Hole) {
   <div class="cluster selection">
     <strong>"Hole {index + 1}"</strong>
-    <Slider
-      label="Position"
+    <SliderField
+      slider={:position}
       tenths={hole.position}
       low={whistle.head_length}
       high={workshop.current.length}
       step={1}
-      on.slide={workshop.move_selected(value)}
     />
-    <Slider
-      label="Width"
+    <SliderField
+      slider={:width}
       tenths={2 * hole.radius}
       low={2 * whistle.min_radius}
       high={2 * whistle.max_radius}
       step={2}
-      on.slide={workshop.resize_selected(value / 2)}
     />
     <button
       class="small"
@@ -79,97 +77,45 @@ view HoleTools(index: Size, hole: Hole) {
   </div>
 }
 
-// What a touch looks like so far. A brake lands on a page that's still gliding, to stop it.
-type Gesture = tap | drag | scroll | brake
-
-// A browser moves a slider as soon as a finger lands on it, even if the finger goes on to scroll.
-// So that value is held back until the touch has turned out to be a tap, or a drag along the
-// slider.
-data Touch { gesture: Gesture, held_back: Int? = none }
-
-// How many pixels a tap may slip, along the slider and across it.
-const slack_along = 4.0
-const slack_across = 15.0
-
-view Slider(label: Str, tenths: Int, low: Int, high: Int, step: Int, on.slide: Int) {
-  var is_held = false
-  var drags_canceled = 0
-  var pressed_at = (0.0, 0.0)
-  var touch: Touch? = none
+view SliderField(slider: Slider, tenths: Int, low: Int, high: Int, step: Int) {
+  // A browser goes on with a slider's drag for as long as the field is there. So when the drag is
+  // canceled, a new field takes its place, and its focus.
+  live times_canceled = dragging.times_canceled(slider)
   var field: HTMLInputElement? = none
 
-  fn press(event: PointerEvent) {
-    @is_held = true
-    @pressed_at = (event.client_x, event.client_y)
-  }
-
-  // A browser doesn't let a page cancel a brake.
-  fn begin_touch(start: Event?) {
-    @touch = Touch { gesture: if start?.cancelable == false { :brake } else { :tap } }
-  }
-
-  fn follow(event: PointerEvent) {
-    some(unsure) = edit @touch else return
-    along = (event.client_x - @pressed_at.0).abs()
-    across = (event.client_y - @pressed_at.1).abs()
-    unsure.gesture = match unsure.gesture {
-      :brake => :brake
-      _ if along >= max(across, slack_along) => :drag
-      _ if across > slack_across => :scroll
-      else => :tap
-    }
-  }
-
+  // The browser has already moved the thumb, which goes back if its value doesn't count yet.
   fn slide(to: Int) {
-    if edit @touch is some(unsure) and unsure.gesture != :drag {
-      unsure.held_back = to
-      if @field is some(input) { input.value = "{tenths}" }
-    } else {
-      @touch = none
-      on.slide(to)
-    }
-  }
-
-  // This settles, since a touch that was held back or interrupted ends with no `change`.
-  fn let_go(kept: [Gesture]) {
-    @is_held = false
-    if @touch is some(unsure) and not kept.has(unsure.gesture) { return }
-    if @touch.take()?.held_back is some(to) { on.slide(to) }
-    workshop.settle()
-  }
-
-  // A browser goes on with a slider's drag for as long as the field is there, so a new field takes
-  // its place, and its focus.
-  task cancel_drag {
-    restart on workshop.takebacks
-
-    if @is_held { @drags_canceled += 1 }
-    @is_held = false
-    @touch = none
+    if not dragging.slide(slider, to) and @field is some(input) { input.value = "{tenths}" }
   }
 
   // With both of the pointer's handlers, the field would capture it and lose the browser's drag.
-  <label on.pointermove={follow(event)}>
-    <span class="caption">{label} " " <b>{in_millimeters(tenths)}</b></span>
+  <label on.pointermove={dragging.follow_slider(slider, event)}>
+    <span class="caption">{slider.label} " " <b>{in_millimeters(tenths)}</b></span>
     <input
       type="range"
-      key={@drags_canceled}
-      autofocus={@drags_canceled > 0}
-      aria-label={label}
+      key={@times_canceled}
+      autofocus={@times_canceled > 0}
+      aria-label={slider.label}
       aria-valuetext={in_millimeters(tenths)}
       min={low}
       max={high}
       step={step}
       value={tenths}
       on.mount={@field = element}
-      on.pointerdown={press(event)}
-      on.touchstart={begin_touch(browser.event_of(event.handle))}
+      on.pointerdown={dragging.press_slider(slider, event)}
+      on.touchstart={dragging.begin_touch(slider, is_page_gliding(event.handle))}
       on.input={slide(value)}
       on.change={workshop.settle()}
-      on.pointerup={let_go([:tap, :drag])}
-      on.pointercancel={let_go([:drag])}
-      on.touchend={@touch = none}
-      on.touchcancel={@touch = none}
+      on.pointerup={dragging.release_slider(slider)}
+      on.pointercancel={dragging.release_slider(slider, is_interrupted: true)}
+      on.touchend={dragging.end_touch(slider)}
+      on.touchcancel={dragging.end_touch(slider)}
     />
   </label>
+}
+
+// Nothing tells a page that it's gliding. But a browser marks a touch that starts during a glide as
+// one that can't be canceled, so that's the sign.
+fn is_page_gliding(touch_start: EventHandle) -> Bool {
+  browser.event_of(touch_start)?.cancelable == false
 }
