@@ -1,7 +1,7 @@
 // Scrolling the page never changes the whistle.
 import random
 import test_tabs { BrowserTab, css, open_blank_tab }
-import ./steps { choose, holes, listed, marked_note, on_bench, play }
+import ../helpers { choose, holes, listed, marked_note, on_bench, play }
 
 with test_tabs
 
@@ -60,14 +60,14 @@ test "a scroll doesn't make a pattern yours, but a tap or an interrupted drag is
   box = tab.bounding_box("Tube")
   tab.finger_down("Tube", box.width * 0.95, box.height / 2.0)
   tab.finger_up()
-  tapped = steps.shown_whistle(tab).length
+  tapped = helpers.shown_whistle(tab).length
   tab.reload()
   expect tapped > 3800 and tab.value("Tube") == "{tapped}"
 
   tab.finger_down("Tube", box.width * 0.95, box.height / 2.0)
   tab.finger_move("Tube", box.width / 2.0, box.height / 2.0)
   tab.cancel_touch()
-  dragged = steps.shown_whistle(tab).length
+  dragged = helpers.shown_whistle(tab).length
   tab.reload()
   expect 2950 < dragged < 3050 and tab.value("Tube") == "{dragged}"
 }
@@ -157,5 +157,5 @@ test "Escape cancels a finger that's resting on a slider, and the next tap works
   tab.click("Redo")
   tab.finger_down("Tube", x, y)
   tab.finger_up()
-  expect steps.shown_whistle(tab).length > 3800
+  expect helpers.shown_whistle(tab).length > 3800
 }

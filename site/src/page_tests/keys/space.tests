@@ -1,6 +1,6 @@
 // Space ticks a checkbox, and blows everywhere else.
 import test_tabs { BrowserTab, css, wait }
-import ./steps { checkbox, fingers_down, heard, open_pattern, silence, tab_to }
+import ../helpers { checkbox, fingers_down, heard, open_pattern, silence, tab_to }
 
 with test_tabs
 

@@ -1,6 +1,6 @@
 // A card offers the other fingerings that are close enough to its note.
 import test_tabs { BrowserTab, css }
-import ./steps { card_for, drawn_in, fingers_down, hard_part, heard, move_hole, open_pattern }
+import ../helpers { card_for, drawn_in, fingers_down, hard_part, heard, move_hole, open_pattern }
 
 with test_tabs
 

@@ -1,6 +1,6 @@
 // A tune's sheet shows how to play it on the whistle that's on the bench.
 import test_tabs { BrowserTab, css, wait }
-import ./steps { choose, drawn_in, fingers_down, heard, move_hole, open_pattern, sheet_notes }
+import ../helpers { choose, drawn_in, fingers_down, heard, move_hole, open_pattern, sheet_notes }
 
 with test_tabs
 

@@ -1,6 +1,6 @@
 // The page shows what a hard breath gives, as well as a normal one.
 import test_tabs { BrowserTab, css, in_row, open_tab, wait }
-import ./steps {
+import ../helpers {
   card_for, charted, fingers_down, hard_part, heard, move_hole, normal_part, open_pattern, silence,
   tally,
 }

@@ -1,6 +1,6 @@
 // A press on the bench takes hold of the hole that it's on.
 import test_tabs { BrowserTab, css, open_blank_tab, open_tab }
-import ./steps { bench, picked, shown_whistle }
+import ../helpers { bench, picked, shown_whistle }
 
 with test_tabs
 

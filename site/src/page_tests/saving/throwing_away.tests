@@ -1,5 +1,5 @@
 import test_tabs { BrowserTab, css, open_blank_tab, open_tab, role, wait }
-import ./steps { can_throw_away, choose, drill_at, listed, on_bench }
+import ../helpers { can_throw_away, choose, drill_at, listed, on_bench }
 
 with test_tabs
 

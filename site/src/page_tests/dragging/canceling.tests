@@ -1,6 +1,6 @@
 // A drag that's canceled leaves the whistle as it was, on the bench and as saved.
 import test_tabs { BrowserTab, css, open_blank_tab, open_tab }
-import ./steps { aim_at, drill_at, holes, on_bench }
+import ../helpers { aim_at, drill_at, holes, on_bench }
 
 with test_tabs
 

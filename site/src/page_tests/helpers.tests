@@ -1,8 +1,8 @@
 // Steps and questions that the page tests share.
 import test_tabs { BrowserTab, css, open_tab, role, wait }
-import ./rules/blueprint { Pattern }
-import ./rules/samples { drilled }
-import ./rules/whistle { Whistle }
+import ../rules/blueprint { Pattern }
+import ../rules/samples { drilled }
+import ../rules/whistle { Whistle }
 
 pub const bench = css("#bench")
 

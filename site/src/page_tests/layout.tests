@@ -1,5 +1,5 @@
 import test_tabs { BoundingBox, BrowserTab, css, open_blank_tab, open_tab, wait }
-import ./steps { bench, drawn_in, hard_part, normal_part, open_pattern, play }
+import ./helpers { bench, drawn_in, hard_part, normal_part, open_pattern, play }
 
 with test_tabs
 

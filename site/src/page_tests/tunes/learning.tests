@@ -1,6 +1,6 @@
 // The mark on a sheet passes a note only when the player has played it.
 import test_tabs { BrowserTab, css, wait }
-import ./steps {
+import ../helpers {
   card_for, drawn_in, heard, marked_note, move_hole, open_pattern, play, sheet_notes, silence,
 }
 

@@ -1,8 +1,8 @@
 // Nothing that someone makes is lost, whatever they do in any tab.
 import random
 import test_tabs { BrowserTab, css, open_tab }
-import ./rules/blueprint { Pattern }
-import ./steps { on_bench, start_from, whistles_on_offer }
+import ../../rules/blueprint { Pattern }
+import ../helpers { on_bench, start_from, whistles_on_offer }
 
 with test_tabs
 

@@ -1,6 +1,6 @@
 import test_tabs { BrowserTab, css, open_tab, wait }
-import ./rules/blueprint { Pattern }
-import ./steps {
+import ../../rules/blueprint { Pattern }
+import ../helpers {
   charted, checkbox, choose, drill_at, fingers_down, hard_part, heard, normal_part, open_pattern,
   silence, tally,
 }

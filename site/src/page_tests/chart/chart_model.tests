@@ -1,12 +1,12 @@
 // Whatever is done to the whistle, the chart on the screen is the one for the holes on the screen.
 import random
 import test_tabs { BrowserTab, css, open_tab }
-import ./rules/acoustics { Register, pitch_of }
-import ./rules/fingering { Fingering, oddness }
-import ./rules/pitch
-import ./rules/samples { from_bits }
-import ./rules/whistle { Length, Whistle }
-import ./steps { hard_part, holes, normal_part, shown_whistle }
+import ../../rules/acoustics { Register, pitch_of }
+import ../../rules/fingering { Fingering, oddness }
+import ../../rules/pitch
+import ../../rules/samples { from_bits }
+import ../../rules/whistle { Length, Whistle }
+import ../helpers { hard_part, holes, normal_part, shown_whistle }
 
 with test_tabs
 

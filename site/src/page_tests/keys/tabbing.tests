@@ -1,6 +1,6 @@
 // What someone can do who has only a keyboard, and so has to Tab past other things to get anywhere.
 import test_tabs { css, open_tab, wait }
-import ./steps { hole_notes, tab_to }
+import ../helpers { hole_notes, tab_to }
 
 with test_tabs
 

@@ -1,7 +1,7 @@
 // Pressing a finger key covers exactly the holes whose keys are held.
 import random
 import test_tabs { BrowserTab, css, wait }
-import ./steps { card_for, fingers_down, heard, open_pattern, silence }
+import ../helpers { card_for, fingers_down, heard, open_pattern, silence }
 
 with test_tabs
 

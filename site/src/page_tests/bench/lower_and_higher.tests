@@ -1,7 +1,7 @@
 // Lower and Higher take the whole whistle down or up a semitone.
 import test_tabs { BrowserTab, css, open_tab, role, wait }
-import ./rules/blueprint { Pattern }
-import ./steps {
+import ../../rules/blueprint { Pattern }
+import ../helpers {
   aim_at, charted, choose, hard_part, hole_notes, holes, listed, marked_note, on_bench,
   open_pattern, play, sheet_notes, take_hold_at,
 }

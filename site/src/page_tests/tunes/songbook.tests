@@ -1,5 +1,5 @@
 import test_tabs { BrowserTab, css, open_tab, wait }
-import ./steps { card_for, drill_at, fingers_down, heard, open_pattern, silence }
+import ../helpers { card_for, drill_at, fingers_down, heard, open_pattern, silence }
 
 with test_tabs
 

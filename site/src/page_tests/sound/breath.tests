@@ -1,5 +1,5 @@
 import test_tabs { BrowserTab, css, open_tab, wait }
-import ./steps { drill_at, fingers_down, heard, silence }
+import ../helpers { drill_at, fingers_down, heard, silence }
 
 with test_tabs
 

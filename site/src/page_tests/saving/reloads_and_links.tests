@@ -1,5 +1,5 @@
 import test_tabs { css, open_blank_tab, open_tab, role }
-import ./steps { choose, drill_at, hole_notes, listed, whistles_on_offer }
+import ../helpers { choose, drill_at, hole_notes, listed, whistles_on_offer }
 
 with test_tabs
 
@@ -18,7 +18,7 @@ test "a pattern replaces the whistle, and can be undone" {
   tab.click("Start from")
   tab.click("A tin whistle in D")
   expect hole_notes(tab) == ["C♯6", "B5", "A5", "G5", "F♯5", "E5"]
-  expect steps.tally(tab) == "64 fingerings tried · 10 notes found · 3 odd"
+  expect helpers.tally(tab) == "64 fingerings tried · 10 notes found · 3 odd"
   tab.click("Undo")
   expect hole_notes(tab) == ["E5"]
 }

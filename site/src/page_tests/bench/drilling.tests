@@ -1,5 +1,5 @@
 import test_tabs { css, open_tab }
-import ./steps { aim_at, drill_at, hole_notes }
+import ../helpers { aim_at, drill_at, hole_notes }
 
 with test_tabs
 

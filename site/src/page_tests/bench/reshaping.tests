@@ -1,5 +1,5 @@
 import test_tabs { BrowserTab, css, open_tab }
-import ./steps {
+import ../helpers {
   aim_at, bench, charted, drill_at, hole_notes, holes, open_pattern, picked, take_hold_at,
 }
 
