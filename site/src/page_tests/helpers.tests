@@ -5,6 +5,7 @@ import ../rules/samples { drilled }
 import ../rules/whistle { Whistle }
 
 pub const bench = css("#bench")
+pub const breath_pad = css("#breath")
 
 // Points at the first tube, which is 265.5 mm long and drawn from x = 100 to 980.
 pub fn aim_at(tab: BrowserTab, millimeters: F64, above: F64 = 0.0) {
@@ -40,6 +41,23 @@ pub fn tally(tab: BrowserTab, part: Str = normal_part) -> Text {
 pub fn checkbox(label: Str) -> Text { css("[type=checkbox][aria-label='{label}']") }
 
 pub fn open_pattern(pattern: Pattern) -> BrowserTab { open_tab("/?whistle={pattern.text}") }
+
+pub const first_hole = "6.4 mm wide at 218.0 mm, E5 +7¢"
+
+// Its one hole is `first_hole`.
+pub fn open_with_a_hole() -> BrowserTab {
+  tab = open_tab("/")
+  drill_at(tab, 218.0)
+  tab
+}
+
+pub fn open_with_two_holes() -> BrowserTab {
+  tab = open_tab("/")
+  drill_at(tab, 218.0)
+  drill_at(tab, 186.0)
+  wait(2s)
+  tab
+}
 
 pub fn move_hole(tab: BrowserTab, number: Int, position: Int) {
   tab.press_in("Hole {number}", "enter")

@@ -1,5 +1,6 @@
-import test_tabs { BoundingBox, BrowserTab, css, open_blank_tab, open_tab, wait }
-import ./helpers { bench, drawn_in, hard_part, normal_part, open_pattern, play }
+// The page fits screens of each size, and nothing on it overlaps.
+import test_tabs { BoundingBox, BrowserTab, css, open_blank_tab, open_tab }
+import ./helpers { bench, breath_pad, drawn_in, hard_part, normal_part, open_pattern, play }
 
 with test_tabs
 
@@ -47,14 +48,14 @@ test "through the longest tune, the next three notes stay in view with the keys 
   tab.set_reduced_motion(true)
   tab.resize(width, 800)
   tab.click("Learn it: The Mountain King")
-  pad = tab.bounding_box(css("#breath"))
+  pad = tab.bounding_box(breath_pad)
   for _ in 0..26 {
     expect_ready_to_play(tab, width)
     marked = "#notes [aria-current=true]"
     play(tab, drawn_in(tab, marked), 200ms, is_hard: tab.has_text(css(marked), "+"))
   }
 
-  expect tab.is_visible("Start again") and tab.bounding_box(css("#breath")) == pad
+  expect tab.is_visible("Start again") and tab.bounding_box(breath_pad) == pad
   tab.click("Start again")
   expect_ready_to_play(tab, width)
   expect not tab.overflows_horizontally(css("html"))

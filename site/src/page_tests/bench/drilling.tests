@@ -1,3 +1,4 @@
+// Drilling a hole by clicking the brass.
 import test_tabs { css, open_tab }
 import ../helpers { aim_at, drill_at, hole_notes }
 

@@ -1,9 +1,9 @@
 // Lower and Higher take the whole whistle down or up a semitone.
-import test_tabs { BrowserTab, css, open_tab, role, wait }
+import test_tabs { css, open_tab, role, wait }
 import ../../rules/blueprint { Pattern }
 import ../helpers {
-  aim_at, charted, choose, hard_part, hole_notes, holes, listed, marked_note, on_bench,
-  open_pattern, play, sheet_notes, take_hold_at,
+  aim_at, charted, choose, hard_part, hole_notes, listed, marked_note, on_bench, open_pattern, play,
+  sheet_notes, take_hold_at,
 }
 
 with test_tabs

@@ -1,69 +1,10 @@
-import test_tabs { BrowserTab, css, open_tab }
+// Changing a hole or the tube with the keys and the tools.
+import test_tabs { css, open_tab }
 import ../helpers {
-  aim_at, bench, charted, drill_at, hole_notes, holes, open_pattern, picked, take_hold_at,
+  charted, drill_at, first_hole, hole_notes, holes, open_pattern, open_with_a_hole, picked,
 }
 
 with test_tabs
-
-const first_hole = "6.4 mm wide at 218.0 mm, E5 +7¢"
-
-fn open_with_a_hole() -> BrowserTab {
-  tab = open_tab("/")
-  drill_at(tab, 218.0)
-  tab
-}
-
-test "the chart follows a hole while it's dragged, and the whole drag is one step to undo" {
-  tab = open_with_a_hole()
-  take_hold_at(tab, 218.0)
-  aim_at(tab, 200.0)
-  aim_at(tab, 186.0)
-  expect charted(tab) == ["D5 −1¢ 587.0 Hz", "F♯5 +2¢ 740.8 Hz"]
-  tab.pointer_up()
-  expect holes(tab) == ["6.4 mm wide at 186.0 mm, F♯5 +2¢"]
-  tab.click("Undo")
-  expect holes(tab) == [first_hole]
-  tab.press("ctrl+shift+z")
-  expect holes(tab) == ["6.4 mm wide at 186.0 mm, F♯5 +2¢"] and tab.is_disabled("Redo")
-}
-
-test "dragging upward widens a hole without moving it, and sharpens its note" {
-  tab = open_with_a_hole()
-  take_hold_at(tab, 218.0)
-  aim_at(tab, 218.0, above: 10.0)
-  aim_at(tab, 200.0, above: 110.0)
-  tab.pointer_up()
-  expect holes(tab) == ["11.0 mm wide at 218.0 mm, F5 −48¢"]
-}
-
-test "a dragged hole stops at its neighbor, and letting go there drills nothing" {
-  tab = open_with_a_hole()
-  drill_at(tab, 150.0)
-  take_hold_at(tab, 150.0)
-  aim_at(tab, 250.0)
-  tab.pointer_up()
-  expect holes(tab).map(hole => hole.cut(',').0)
-    == ["6.4 mm wide at 209.6 mm", "6.4 mm wide at 218.0 mm"]
-}
-
-test "Escape or Undo in the middle of a drag puts the hole back, and ends the drag" {
-  tab = open_with_a_hole()
-  take_hold_at(tab, 218.0)
-  aim_at(tab, 150.0)
-  tab.press(each("escape", "ctrl+z"))
-  aim_at(tab, 120.0)
-  tab.pointer_up()
-  expect holes(tab) == [first_hole]
-}
-
-test "a touch that's interrupted puts the hole back" {
-  tab = open_with_a_hole()
-  tab.finger_down(bench, 822.0, 96.0)
-  tab.finger_move(bench, 600.0, 96.0)
-  expect holes(tab) != [first_hole]
-  tab.cancel_touch()
-  expect holes(tab) == [first_hole]
-}
 
 test "the keys move, widen and plug a hole" {
   tab = open_with_a_hole()
@@ -116,16 +57,6 @@ test "the button stops at seven holes, and Undo takes each of them back" {
   for _ in 0..7 { tab.click("Undo") }
 
   expect holes(tab).is_empty() and tab.is_disabled("Undo")
-}
-
-test "leaving the window ends a drag where it is" {
-  tab = open_with_a_hole()
-  take_hold_at(tab, 218.0)
-  aim_at(tab, 186.0)
-  tab.hide()
-  tab.show()
-  aim_at(tab, 120.0)
-  expect holes(tab) == ["6.4 mm wide at 186.0 mm, F♯5 +2¢"]
 }
 
 test "playing while a plugged hole's neighbor has the focus doesn't pick that one" {

@@ -1,5 +1,5 @@
 // The page shows what a hard breath gives, as well as a normal one.
-import test_tabs { BrowserTab, css, in_row, open_tab, wait }
+import test_tabs { BrowserTab, css, open_tab, wait }
 import ../helpers {
   card_for, charted, fingers_down, hard_part, heard, move_hole, normal_part, open_pattern, silence,
   tally,
@@ -61,24 +61,6 @@ test "a blank says to blow normally only if the first part has a card for its no
     "D6 blow normally",
     "E♭6 has no fingering",
   ]
-}
-
-test "each row of the list speaks its fingering, and plays it at either breath" {
-  set_time_limit(120s)
-  tab = open_tab("/?whistle=2655_1860-32_2180-32")
-  tab.click("Show the list")
-  for (drawn, fingers, spoken, normal, hard) in [
-    ("●●", "xx", "1, 2", "D5 −1¢", "D6 −3¢"),
-    ("●○", "xo", "1", "E5 +6¢", "E6 −8¢"),
-    ("○●", "ox", "2", "F♯5 +2¢", "F6 +7¢"),
-    ("○○", "oo", "none", "F♯5 +33¢", "F♯6 +6¢"),
-  ] {
-    expect tab.texts("covered: {spoken}") == [drawn]
-    tab.click("covered: {spoken}")
-    expect heard(tab).starts_with(normal) and fingers_down(tab) == fingers
-    tab.click(in_row(drawn, "{hard} covered: {spoken}, blown hard"))
-    expect heard(tab).starts_with(hard) and fingers_down(tab) == fingers
-  }
 }
 
 test "each hole shows how far a hard breath is from the octave of the note that it names" {

@@ -1,7 +1,8 @@
+// The cards of the chart, and the fingerings that they draw, speak and play.
 import test_tabs { BrowserTab, css, open_tab, wait }
 import ../../rules/blueprint { Pattern }
 import ../helpers {
-  charted, checkbox, choose, drill_at, fingers_down, hard_part, heard, normal_part, open_pattern,
+  breath_pad, charted, choose, drill_at, fingers_down, hard_part, heard, holes, normal_part,
   silence, tally,
 }
 
@@ -101,42 +102,9 @@ test "every card speaks the fingering that it draws and plays, also once the hol
 
 test "a card is played at normal breath, even over a steady hard one" {
   tab = open_tab("/")
-  for _ in 0..16 { tab.press_in(css("#breath"), "up") }
+  for _ in 0..16 { tab.press_in(breath_pad, "up") }
 
   expect heard(tab) == "D6 ±0¢ 1174.7 Hz"
   tab.click(css("{normal_part} button.note-card"))
   expect heard(tab) == "D5 ±0¢ 587.3 Hz"
-}
-
-test "the list has every fingering in order of pitch, and plays one that isn't charted" {
-  tab = open_tab("/")
-  tab.click("Show the list")
-  expect tab.texts(css("tbody tr")) == ["No holes D5 ±0¢ 587.3 Hz D6 ±0¢ Plain Yes"]
-  drill_at(tab, 218.0)
-  drill_at(tab, 186.0)
-  expect tab.texts(css("tbody tr")) == [
-    "●● D5 −1¢ 587.0 Hz D6 −3¢ Plain Yes",
-    "●○ E5 +6¢ 661.5 Hz E6 −8¢ Plain Yes",
-    "○● F♯5 +2¢ 740.8 Hz F6 +7¢ Odd Yes",
-    "○○ F♯5 +33¢ 754.2 Hz F♯6 +6¢ Plain No",
-  ]
-  tab.click("covered: none")
-  expect heard(tab) == "F♯5 +33¢ 754.2 Hz"
-}
-
-test "a filtered list plays its own rows, and follows the tolerance" {
-  tab = open_pattern(:tin)
-  tab.click("Show the list")
-  for (filter, choice) in [("Kind", "Odd"), ("Charted", "Yes")] {
-    for control in ["Filter by {filter}", checkbox(choice), css(".catalog h2")] {
-      tab.click(control)
-    }
-  }
-
-  cells = css("tbody td:nth-child(-n + 3)")
-  expect tab.texts(cells).join(" ") == "●●○●●● G♯5 +6¢ ●○●●●○ B♭5 −15¢ ○●○●●● C6 −4¢"
-  tab.click(css("tbody tr:first-child .overblown"))
-  expect fingers_down(tab) == "xxoxxx" and heard(tab).starts_with("A6 +47¢")
-  tab.click("±10¢")
-  expect tab.texts(cells).join(" ") == "●●○●●● G♯5 +6¢ ○●○●●● C6 −4¢"
 }

@@ -1,9 +1,83 @@
 // Pressing a finger key covers exactly the holes whose keys are held.
 import random
-import test_tabs { BrowserTab, css, wait }
-import ../helpers { card_for, fingers_down, heard, open_pattern, silence }
+import test_tabs { BrowserTab, css, open_tab, wait }
+import ../helpers {
+  breath_pad, card_for, fingers_down, heard, open_pattern, open_with_two_holes, silence,
+}
 
 with test_tabs
+
+// These pitches were worked out by a separate program.
+const both_covered = "D5 −1¢ 587.0 Hz"
+const first_covered = "E5 +6¢ 661.5 Hz"
+const both_open = "F♯5 +33¢ 754.2 Hz"
+
+test "held keys cover holes, Space blows, and Shift blows hard" {
+  tab = open_with_two_holes()
+  for key in ["s", "d", "space"] { tab.key_down(key) }
+
+  expect heard(tab) == both_covered and fingers_down(tab) == "xx"
+  tab.key_down("shift")
+  expect heard(tab).starts_with("D6")
+  tab.key_up("shift")
+  tab.key_up("d")
+  expect heard(tab) == first_covered
+  tab.key_up("s")
+  expect heard(tab) == both_open
+  tab.key_up("space")
+  expect heard(tab) == silence
+}
+
+test "each of the seven keys covers its own hole, and no other" {
+  tab = open_tab("/?whistle=3008_1199-29_1498-39_1725-26_1957-19_2175-16_2496-31_2738-40")
+  expect tab.texts(css(".cap")) == ["S", "D", "F", "J", "K", "L", ";"]
+  for hole, key in ["s", "d", "f", "j", "k", "l", ";"] {
+    tab.key_down(key)
+    expect fingers_down(tab) == "o".repeat(hole) + "x" + "o".repeat(6 - hole)
+    tab.key_up(key)
+  }
+}
+
+test "sticky keys stay down, and don't flutter when they're held" {
+  tab = open_with_two_holes()
+  tab.click("Sticky keys")
+  tab.key_down("s")
+  tab.key_repeat("s")
+  tab.key_up("s")
+  tab.press("space")
+  expect fingers_down(tab) == "xo" and tab.attribute("Sticky keys", "aria-pressed") == "true"
+  tab.press("s")
+  expect fingers_down(tab) == "oo"
+}
+
+test "the keys on the screen work by click, by Enter, and by a second finger while one blows" {
+  tab = open_with_two_holes()
+  tab.click("Cover hole 1")
+  tab.press_in("Cover hole 2", "enter")
+  expect fingers_down(tab) == "xx" and tab.is_disabled("Cover hole 3")
+  tab.finger_down(breath_pad, 40.0, tab.bounding_box(breath_pad).height * 0.6)
+  tab.finger_down("Cover hole 2", 10.0, 10.0, finger: 2)
+  tab.finger_up(finger: 2)
+  expect heard(tab) == first_covered
+  tab.cancel_touch()
+  expect heard(tab) == silence
+}
+
+test "the hand on the keys takes over from fingers that were clicked down" {
+  tab = open_with_two_holes()
+  tab.click("Cover hole 2")
+  tab.key_down("s")
+  expect fingers_down(tab) == "xo"
+}
+
+test "leaving the window lets go of the keys and the breath" {
+  tab = open_with_two_holes()
+  tab.click("Keep blowing")
+  tab.key_down("s")
+  tab.hide()
+  tab.show()
+  expect heard(tab) == silence and fingers_down(tab) == "oo"
+}
 
 test "keys that were held through a card or a tune count again when the next is pressed" {
   tab = open_pattern(:tin)

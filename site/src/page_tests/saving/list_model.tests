@@ -3,7 +3,7 @@
 // tubes of a few lengths.
 import random
 import test_tabs { BrowserTab, css, open_tab }
-import ../helpers { can_throw_away, choose, listed }
+import ../helpers { can_throw_away, choose, listed, on_bench }
 
 with test_tabs
 

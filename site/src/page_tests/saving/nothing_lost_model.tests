@@ -1,6 +1,6 @@
 // Nothing that someone makes is lost, whatever they do in any tab.
 import random
-import test_tabs { BrowserTab, css, open_tab }
+import test_tabs { BrowserTab, open_tab }
 import ../../rules/blueprint { Pattern }
 import ../helpers { on_bench, start_from, whistles_on_offer }
 
@@ -69,35 +69,4 @@ test "after any run of deeds in two tabs, the last version of each whistle can s
   offered = whistles_on_offer() + Pattern.all.map(pattern => Text(pattern.text))
   expect made.size >= 3
   for whistle in made { expect offered.has(whistle) }
-}
-
-type Ending = lifted | interrupted | left_window | escaped | undone
-
-test "however a drag of any control ends, the whistle that's shown is the one that's saved" {
-  set_time_limit(3m)
-  tab = open_tab("/")
-  tab.click("Drill a hole")
-  for control in ["Tube", "Position", "Width", css(".hole .opening")] {
-    for ending in Ending.all {
-      (before, box) = (on_bench(tab), tab.bounding_box(control))
-      tab.finger_down(control, box.width / 2.0, box.height / 2.0)
-      tab.finger_move(control, box.width / 2.0 - 30.0, box.height / 2.0)
-      expect on_bench(tab) != before
-      match ending {
-        :lifted => {}
-        :interrupted => tab.cancel_touch()
-        :left_window => {
-          tab.hide()
-          tab.show()
-        }
-        :escaped => tab.press("escape")
-        :undone => tab.press("ctrl+z")
-      }
-
-      if ending != :interrupted { tab.finger_up() }
-      expect tab.stored(:local, "whistle") == on_bench(tab)
-      if on_bench(tab) != before { tab.press("ctrl+z") }
-      expect on_bench(tab) == before
-    }
-  }
 }

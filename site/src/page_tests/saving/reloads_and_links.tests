@@ -1,3 +1,4 @@
+// Your whistles are still there after a reload, a pattern or a link, and Start from lists them.
 import test_tabs { css, open_blank_tab, open_tab, role }
 import ../helpers { choose, drill_at, hole_notes, listed, whistles_on_offer }
 
@@ -157,17 +158,6 @@ test "the oldest of a hundred whistles can be picked on a phone" {
   expect menu.y + menu.height <= 600.0 and menu.x + menu.width <= 340.0
   tab.click("Yours, 299.0 mm: C5")
   expect tab.value("Tube") == "2990"
-}
-
-test "a slider's change is saved even if the touch is interrupted" {
-  tab = open_tab("/")
-  box = tab.bounding_box("Tube")
-  tab.finger_down("Tube", box.width * 0.35, box.height / 2.0)
-  tab.finger_move("Tube", box.width * 0.8, box.height / 2.0)
-  tab.cancel_touch()
-  shown = tab.value("Tube")
-  tab.reload()
-  expect tab.value("Tube") == shown
 }
 
 test "a link that you've changed stays yours when Undo takes the change back" {

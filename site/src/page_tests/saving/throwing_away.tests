@@ -1,3 +1,4 @@
+// Throw this one away takes a whistle off your list, and Undo brings it back.
 import test_tabs { BrowserTab, css, open_blank_tab, open_tab, role, wait }
 import ../helpers { can_throw_away, choose, drill_at, listed, on_bench }
 

@@ -1,7 +1,8 @@
 // The mark on a sheet passes a note only when the player has played it.
 import test_tabs { BrowserTab, css, wait }
 import ../helpers {
-  card_for, drawn_in, heard, marked_note, move_hole, open_pattern, play, sheet_notes, silence,
+  breath_pad, card_for, drawn_in, heard, marked_note, move_hole, open_pattern, play, sheet_notes,
+  silence,
 }
 
 with test_tabs
@@ -77,9 +78,8 @@ test "the pad counts, by the pitch that its breath bends the note to" {
   tab = learn_buns()
   for hole in 1..=4 { tab.click("Cover hole {hole}") }
 
-  pad = css("#breath")
   for (height, mark) in [(0.03, 1), (0.15, 2)] {
-    tab.point_at(pad, 40.0, tab.bounding_box(pad).height * (1.0 - height))
+    tab.point_at(breath_pad, 40.0, tab.bounding_box(breath_pad).height * (1.0 - height))
     tab.pointer_down()
     wait(1s)
     expect heard(tab).starts_with("F♯5 −") and marked_note(tab) == mark

@@ -1,3 +1,4 @@
+// Which tunes a whistle can play, and how the page plays them.
 import test_tabs { BrowserTab, css, open_tab, wait }
 import ../helpers { card_for, drill_at, fingers_down, heard, open_pattern, silence }
 
