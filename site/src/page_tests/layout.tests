@@ -1,6 +1,8 @@
 // The page fits screens of each size, and nothing on it overlaps.
-import test_tabs { BoundingBox, BrowserTab, css, open_blank_tab, open_tab }
-import ./helpers { bench, breath_pad, drawn_in, hard_part, normal_part, open_pattern, play }
+import test_tabs { BoundingBox, BrowserTab, css, open_tab }
+import ./helpers {
+  Pointer, bench, breath_pad, drawn_in, hard_part, normal_part, open_for, open_pattern, play,
+}
 
 with test_tabs
 
@@ -87,9 +89,7 @@ fn expect_apart_on_stage(tab: BrowserTab, boxes: [BoundingBox]) {
 
 test "Lower and Higher sit beside Tube, and no tools touch, with a mouse or a finger" {
   set_time_limit(120s)
-  tab = open_blank_tab()
-  if each(false, true) { tab.add_touch_screen() }
-  tab.visit("/?whistle=2655_1860-32")
+  tab = open_for(each(Pointer.mouse, Pointer.finger), "/?whistle=2655_1860-32")
   tab.press_in("Hole 1", "enter")
   for width in [340, 390, 700, 1000, 1130, 1247, 1248, 1280] {
     tab.resize(width, 800)

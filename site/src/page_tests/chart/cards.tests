@@ -3,7 +3,7 @@ import test_tabs { BrowserTab, css, open_tab, wait }
 import ../../rules/blueprint { Pattern }
 import ../helpers {
   breath_pad, charted, choose, drill_at, fingers_down, hard_part, heard, holes, normal_part,
-  silence, tally,
+  open_pattern, silence, tally,
 }
 
 with test_tabs
@@ -93,7 +93,7 @@ fn expect_cards_agree(tab: BrowserTab, part: Str) {
 
 test "every card speaks the fingering that it draws and plays, also once the holes are renumbered" {
   set_time_limit(4m)
-  tab = open_tab("/?whistle={each(Pattern.tabor, Pattern.puzzle, Pattern.chromatic).text}")
+  tab = open_pattern(each(Pattern.tabor, Pattern.puzzle, Pattern.chromatic))
   part = each(normal_part, hard_part)
   expect_cards_agree(tab, part)
   tab.press_in("Hole 1", "delete")

@@ -1,12 +1,12 @@
 // Whatever is done to the whistle, the chart on the screen is the one for the holes on the screen.
 import random
-import test_tabs { BrowserTab, css, open_tab }
+import test_tabs { BrowserTab, css }
 import ../../rules/acoustics { Register, pitch_of }
 import ../../rules/fingering { Fingering, oddness }
 import ../../rules/pitch
 import ../../rules/samples { from_bits }
 import ../../rules/whistle { Length, Whistle }
-import ../helpers { hard_part, holes, normal_part, shown_whistle }
+import ../helpers { hard_part, holes, normal_part, open_pattern, shown_whistle }
 
 with test_tabs
 
@@ -32,8 +32,6 @@ type Change =
   | allow(Closeness)
   | undo
   | redo
-
-const start = "/?whistle=2651_1814-30_1929-36_2201-34"
 
 fn make(tab: BrowserTab, change: Change) {
   match change {
@@ -138,7 +136,7 @@ fn expect_list_follows(tab: BrowserTab, offers: [Offer], opened: Text?) -> Text?
 }
 
 fn follow(changes: [Change]) {
-  tab = open_tab(start)
+  tab = open_pattern(:tabor)
   var tolerance = 25, opened: Text? = none
   for change in changes {
     make(tab, change)

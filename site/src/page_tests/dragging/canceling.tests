@@ -1,6 +1,6 @@
 // A drag that's canceled leaves the whistle as it was, on the bench and as saved.
-import test_tabs { BrowserTab, css, open_blank_tab, open_tab }
-import ../helpers { aim_at, drill_at, holes, on_bench }
+import test_tabs { BrowserTab, css, open_tab }
+import ../helpers { Pointer, aim_at, drill_at, holes, on_bench, open_for, slider_values, storage }
 
 with test_tabs
 
@@ -68,18 +68,18 @@ test "a slider whose drag was canceled doesn't take the focus when it comes back
 }
 
 // A mouse or a finger, which stays level with the middle of a control.
-data Hand { tab: BrowserTab, control: Text, is_finger: Bool }
+data Hand { tab: BrowserTab, control: Text, pointer: Pointer }
 
 // `right` is in pixels from the control's middle.
 fn Hand.move(self, right: F64) {
   box = @tab.bounding_box(@control)
   (x, y) = (box.width / 2.0 + right, box.height / 2.0)
-  if @is_finger { @tab.finger_move(@control, x, y) } else { @tab.point_at(@control, x, y) }
+  if @pointer == :finger { @tab.finger_move(@control, x, y) } else { @tab.point_at(@control, x, y) }
 }
 
 fn Hand.press(self) {
   box = @tab.bounding_box(@control)
-  if @is_finger {
+  if @pointer == :finger {
     return @tab.finger_down(@control, box.width / 2.0, box.height / 2.0)
   }
 
@@ -88,37 +88,34 @@ fn Hand.press(self) {
 }
 
 fn Hand.lift(self) {
-  if @is_finger { @tab.finger_up() } else { @tab.pointer_up() }
+  if @pointer == :finger { @tab.finger_up() } else { @tab.pointer_up() }
 }
 
-// All that a drag could change: the whistle, the sliders and the browser's storage.
-fn all_shown_and_saved(tab: BrowserTab) -> List<Text> {
-  sliders = ["Tube", "Position", "Width"].map(slider => tab.value(slider))
-  [on_bench(tab)] + sliders + tab.stored_keys(:local).map(key => tab.stored(:local, key) else "")
+// All that a drag could change.
+fn whistle_and_storage(tab: BrowserTab) -> (Text, List<Text>, List<(Text, Text?)>) {
+  (on_bench(tab), slider_values(tab), storage(tab))
 }
 
 test "a canceled drag of any control changes nothing more, and the next one works" {
   set_time_limit(6m)
-  (is_finger, keys) = (each(false, true), each("escape", "ctrl+z"))
-  tab = open_blank_tab()
-  if is_finger { tab.add_touch_screen() }
-  tab.visit("/")
+  (pointer, keys) = (each(Pointer.mouse, Pointer.finger), each("escape", "ctrl+z"))
+  tab = open_for(pointer, "/")
   tab.click("Drill a hole")
   whistle = on_bench(tab)
   for control in ["Tube", "Position", "Width", css(".hole .opening")] {
-    hand = Hand { tab, control, is_finger }
-    before = all_shown_and_saved(tab)
+    hand = Hand { tab, control, pointer }
+    before = whistle_and_storage(tab)
     hand.press()
     hand.move(-30.0)
     expect on_bench(tab) != whistle
     tab.press(keys)
     for right in [-45.0, 40.0] {
       hand.move(right)
-      expect all_shown_and_saved(tab) == before
+      expect whistle_and_storage(tab) == before
     }
 
     hand.lift()
-    expect all_shown_and_saved(tab) == before
+    expect whistle_and_storage(tab) == before
 
     // The next drag goes as far as it can, and is saved as one step.
     hand.press()
@@ -127,7 +124,7 @@ test "a canceled drag of any control changes nothing more, and the next one work
     hand.lift()
     expect on_bench(tab) != whistle and tab.stored(:local, "whistle") == on_bench(tab)
     tab.press("ctrl+z")
-    expect all_shown_and_saved(tab) == before
+    expect whistle_and_storage(tab) == before
   }
 
   tab.press("ctrl+z")

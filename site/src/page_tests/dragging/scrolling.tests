@@ -1,15 +1,15 @@
 // Scrolling the page never changes the whistle.
 import random
-import test_tabs { BrowserTab, css, open_blank_tab }
-import ../helpers { choose, holes, listed, marked_note, on_bench, play }
+import test_tabs { BrowserTab, css }
+import ../helpers {
+  choose, holes, listed, marked_note, on_bench, open_for, play, shown_whistle, slider_values,
+  storage,
+}
 
 with test_tabs
 
 fn open_on_phone() -> BrowserTab {
-  tab = open_blank_tab()
-  tab.add_touch_screen()
-  tab.resize(390, 800)
-  tab.visit("/")
+  tab = open_for(:finger, "/", screen: (390, 800))
   choose(tab, "A tin whistle in D")
   tab
 }
@@ -60,23 +60,21 @@ test "a scroll doesn't make a pattern yours, but a tap or an interrupted drag is
   box = tab.bounding_box("Tube")
   tab.finger_down("Tube", box.width * 0.95, box.height / 2.0)
   tab.finger_up()
-  tapped = helpers.shown_whistle(tab).length
+  tapped = shown_whistle(tab).length
   tab.reload()
   expect tapped > 3800 and tab.value("Tube") == "{tapped}"
 
   tab.finger_down("Tube", box.width * 0.95, box.height / 2.0)
   tab.finger_move("Tube", box.width / 2.0, box.height / 2.0)
   tab.cancel_touch()
-  dragged = helpers.shown_whistle(tab).length
+  dragged = shown_whistle(tab).length
   tab.reload()
   expect 2950 < dragged < 3050 and tab.value("Tube") == "{dragged}"
 }
 
 // The stage has the whistle, the sliders' figures, the tuner and the sheet's mark.
-fn all_shown_and_saved(tab: BrowserTab) -> List<Text> {
-  tab.texts(css(".stage"))
-    + ["Tube", "Position", "Width"].map(slider => tab.value(slider))
-    + tab.stored_keys(:local).map(key => tab.stored(:local, key) else "")
+fn stage_and_storage(tab: BrowserTab) -> (List<Text>, List<Text>, List<(Text, Text?)>) {
+  (tab.texts(css(".stage")), slider_values(tab), storage(tab))
 }
 
 // The bench, the finger keys and the pad keep a touch for themselves, and never scroll.
@@ -95,22 +93,22 @@ test "a scroll from any control, at any slant, changes nothing at any moment" {
   tab.click("Learn it: Hot Cross Buns")
   play(tab, "xxxxoo", 300ms)
   tab.scroll_by(css("html"), 0.0, -9999.0)
-  before = all_shown_and_saved(tab)
+  before = stage_and_storage(tab)
 
   page = css("main")
   for box in tab.bounding_boxes(scroll_starts)
       + tab.bounding_boxes(css("input")).flat_map(it => [it, it, it]) {
     (x, y) = (box.x + box.width * rng.float(), box.y + box.height * rng.float())
     tab.finger_down(page, x, y)
-    expect all_shown_and_saved(tab) == before
+    expect stage_and_storage(tab) == before
 
     // A finger may wobble before it sets off, and curve once the page is moving.
     tab.finger_move(page, x + 10.0 * rng.float() - 5.0, y)
     tab.finger_move(page, x + 60.0 * rng.float() - 30.0, y - 60.0)
     tab.finger_move(page, 390.0 * rng.float(), y)
-    expect scrolled(tab) > 0.0 and all_shown_and_saved(tab) == before
+    expect scrolled(tab) > 0.0 and stage_and_storage(tab) == before
     if rng.below(3) == 0 { tab.cancel_touch() } else { tab.finger_up() }
-    expect all_shown_and_saved(tab) == before
+    expect stage_and_storage(tab) == before
     tab.scroll_by(css("html"), 0.0, -9999.0)
   }
 
@@ -126,7 +124,7 @@ test "a scroll from any control, at any slant, changes nothing at any moment" {
 test "a second finger that lands on a slider, before or during a scroll, changes nothing" {
   tab = open_on_phone()
   (page, box) = (css("main"), tab.bounding_box("Tube"))
-  before = (on_bench(tab), tab.stored_keys(:local), tab.stored(:local, "whistle"))
+  before = (on_bench(tab), storage(tab))
   (x, y) = (box.x + box.width * 0.9, box.y + box.height / 2.0)
   tab.finger_down(page, 2.0, 400.0)
   if each(true, false) {
@@ -138,7 +136,7 @@ test "a second finger that lands on a slider, before or during a scroll, changes
   tab.finger_move(page, x, y - 40.0, finger: 2)
   for finger in [1, 2] { tab.finger_up(finger: finger) }
 
-  expect (on_bench(tab), tab.stored_keys(:local), tab.stored(:local, "whistle")) == before
+  expect (on_bench(tab), storage(tab)) == before
 }
 
 test "Escape cancels a finger that's resting on a slider, and the next tap works" {
@@ -157,5 +155,5 @@ test "Escape cancels a finger that's resting on a slider, and the next tap works
   tab.click("Redo")
   tab.finger_down("Tube", x, y)
   tab.finger_up()
-  expect helpers.shown_whistle(tab).length > 3800
+  expect shown_whistle(tab).length > 3800
 }

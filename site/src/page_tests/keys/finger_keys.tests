@@ -1,8 +1,8 @@
 // Pressing a finger key covers exactly the holes whose keys are held.
 import random
-import test_tabs { BrowserTab, css, open_tab, wait }
+import test_tabs { BrowserTab, css, wait }
 import ../helpers {
-  breath_pad, card_for, fingers_down, heard, open_pattern, open_with_two_holes, silence,
+  breath_pad, card_for, fingers_down, heard, hole_keys, open_pattern, open_with_two_holes, silence,
 }
 
 with test_tabs
@@ -29,9 +29,9 @@ test "held keys cover holes, Space blows, and Shift blows hard" {
 }
 
 test "each of the seven keys covers its own hole, and no other" {
-  tab = open_tab("/?whistle=3008_1199-29_1498-39_1725-26_1957-19_2175-16_2496-31_2738-40")
+  tab = open_pattern(:chromatic)
   expect tab.texts(css(".cap")) == ["S", "D", "F", "J", "K", "L", ";"]
-  for hole, key in ["s", "d", "f", "j", "k", "l", ";"] {
+  for hole, key in hole_keys {
     tab.key_down(key)
     expect fingers_down(tab) == "o".repeat(hole) + "x" + "o".repeat(6 - hole)
     tab.key_up(key)
@@ -112,8 +112,6 @@ test "letting go of a key from before leaves a card's fingering, and that key no
   expect fingers_down(tab) == "xoxooo" and heard(tab).starts_with("B5 −45¢")
 }
 
-const keys: List<Text> = ["s", "d", "f", "j", "k", "l", ";"]
-
 // What can come between the press of one finger key and the next.
 type Interruption =
   | nothing
@@ -129,7 +127,7 @@ type Interruption =
 
 // Presses a key that's up, or lets go of one that's down.
 fn flip(tab: BrowserTab, edit held: List<Bool>, hole: Int) {
-  if held[hole] { tab.key_up(keys[hole]) } else { tab.key_down(keys[hole]) }
+  if held[hole] { tab.key_up(hole_keys[hole]) } else { tab.key_down(hole_keys[hole]) }
   held[hole] = not held[hole]
 }
 
@@ -146,7 +144,7 @@ fn interrupt(tab: BrowserTab, edit held: List<Bool>, interruption: Interruption,
 
       placed = fingers_down(tab)
       was_held = held[hole]
-      if was_held { tab.key_repeat(keys[hole]) }
+      if was_held { tab.key_repeat(hole_keys[hole]) }
       flip(tab, edit held, hole)
       if was_held { expect fingers_down(tab) == placed }
     }

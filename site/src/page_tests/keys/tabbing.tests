@@ -1,13 +1,12 @@
 // What someone can do who has only a keyboard, and so has to Tab past other things to get anywhere.
 import test_tabs { css, open_tab, wait }
-import ../helpers { hole_notes, tab_to }
+import ../../rules/blueprint { Pattern }
+import ../helpers { hole_notes, on_bench, open_pattern, open_with_a_hole, tab_to }
 
 with test_tabs
 
-const tin_whistle = "/?whistle=2646_1133-28_1334-31_1547-32_1799-27_1940-40_2196-34"
-
 test "Plug fills the hole that was picked, after Shift+Tab has gone past the others" {
-  tab = open_tab(tin_whistle)
+  tab = open_pattern(:tin)
   tab_to(tab, "Hole 3")
   tab.press("enter")
   tab_to(tab, "Plug", keys: "shift+tab")
@@ -24,12 +23,24 @@ test "Drill a hole keeps the focus, so Enter drills another" {
 
 test "moving the focus through the page, either way, changes nothing on it" {
   set_time_limit(3m)
-  tab = open_tab(tin_whistle)
+  tab = open_pattern(:tin)
   tab.press_in("Hole {each(1, 4, 6)}", "enter")
   wait(1s)
   tab.click("Keep blowing")
   before = tab.texts(css(".stage"))
   for (keys, end) in [("shift+tab", "Start from"), ("tab", "Show the list")] {
     always(() => tab.texts(css(".stage")) == before, () => tab_to(tab, end, keys: keys))
+  }
+}
+
+test "the arrow keys and Enter pick each ready-made whistle from Start from" {
+  set_time_limit(120s)
+  tab = open_with_a_hole()
+  for row, pattern in Pattern.all {
+    tab.press_in("Start from", "enter")
+    for _ in 0..row { tab.press("down") }
+
+    tab.press("enter")
+    expect on_bench(tab) == pattern.text
   }
 }

@@ -3,7 +3,7 @@
 // tubes of a few lengths.
 import random
 import test_tabs { BrowserTab, css, open_tab }
-import ../helpers { can_throw_away, choose, listed, on_bench }
+import ../helpers { can_throw_away, choose, listed, on_bench, tenths }
 
 with test_tabs
 
@@ -120,9 +120,7 @@ fn Visitor.do(edit self, edit model: Model, deed: Deed, length: Int) {
 }
 
 // Reads "Yours, 300.0 mm: C5" as 3000.
-fn length_in(row: Str) -> Int {
-  row.words().list()[1].replace(".", "").to_int() else panic("it's a number")
-}
+fn length_in(row: Str) -> Int { tenths(row.words().list()[1]) }
 
 // A reload clears what Undo knows, so the deeds that load the page are the rarest.
 const deeds: List<Deed> = Deed.all + [:reshape, :reshape, :reshape, :pick, :undo, :undo, :redo]

@@ -2,7 +2,7 @@
 import random
 import test_tabs { BrowserTab, open_tab }
 import ../../rules/blueprint { Pattern }
-import ../helpers { on_bench, start_from, whistles_on_offer }
+import ../helpers { choose, on_bench, whistles_on_offer }
 
 with test_tabs
 
@@ -20,7 +20,7 @@ fn Visitor.do(edit self, deed: Deed, turn: Int) -> Bool {
       @tab.type("Tube", "{3700 + turn}")
       @tab.press("enter")
     }
-    :try_pattern => start_from(@tab, turn % Pattern.all.size)
+    :try_pattern => choose(@tab, Pattern.all[turn % Pattern.all.size].title)
     :follow_link => {
       @tab.visit("/?whistle={3000 + turn}_2000-30")
       @past = []

@@ -1,6 +1,8 @@
 // Your whistles are still there after a reload, a pattern or a link, and Start from lists them.
 import test_tabs { css, open_blank_tab, open_tab, role }
-import ../helpers { choose, drill_at, hole_notes, listed, whistles_on_offer }
+import ../helpers {
+  choose, drill_at, hole_notes, listed, open_with_a_hundred_whistles, tally, whistles_on_offer,
+}
 
 with test_tabs
 
@@ -16,10 +18,9 @@ test "the whistle is still there after a reload, and so is an Undo" {
 test "a pattern replaces the whistle, and can be undone" {
   tab = open_tab("/")
   drill_at(tab, 218.0)
-  tab.click("Start from")
-  tab.click("A tin whistle in D")
+  choose(tab, "A tin whistle in D")
   expect hole_notes(tab) == ["C♯6", "B5", "A5", "G5", "F♯5", "E5"]
-  expect helpers.tally(tab) == "64 fingerings tried · 10 notes found · 3 odd"
+  expect tally(tab) == "64 fingerings tried · 10 notes found · 3 odd"
   tab.click("Undo")
   expect hole_notes(tab) == ["E5"]
 }
@@ -79,8 +80,7 @@ test "your whistle isn't lost when you try a pattern, or tinker with a friend's"
   tab = open_tab("/")
   drill_at(tab, 218.0)
   if each(true, false) {
-    tab.click("Start from")
-    tab.click("A tin whistle in D")
+    choose(tab, "A tin whistle in D")
   } else {
     tab.visit("/?whistle=3000_2000-30")
     tab.press_in("Hole 1", "left")
@@ -149,10 +149,7 @@ test "a whistle that couldn't be saved for a while is listed once, in its last v
 }
 
 test "the oldest of a hundred whistles can be picked on a phone" {
-  tab = open_blank_tab()
-  tab.store(:local, "whistles", List.filled_by(100, i => "{2000 + 10 * i}").join(" "))
-  tab.resize(340, 600)
-  tab.visit("/")
+  tab = open_with_a_hundred_whistles()
   tab.click("Start from")
   menu = tab.bounding_box(role(:menu))
   expect menu.y + menu.height <= 600.0 and menu.x + menu.width <= 340.0

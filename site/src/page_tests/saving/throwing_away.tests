@@ -1,6 +1,8 @@
 // Throw this one away takes a whistle off your list, and Undo brings it back.
 import test_tabs { BrowserTab, css, open_blank_tab, open_tab, role, wait }
-import ../helpers { can_throw_away, choose, drill_at, listed, on_bench }
+import ../helpers {
+  can_throw_away, choose, drill_at, listed, on_bench, open_with_a_hundred_whistles,
+}
 
 with test_tabs
 
@@ -129,10 +131,7 @@ test "if the browser won't store the removal, the page says so each time, and th
 }
 
 test "on a phone with a hundred whistles, the item is in reach without scrolling" {
-  tab = open_blank_tab()
-  tab.store(:local, "whistles", List.filled_by(100, i => "{2000 + 10 * i}").join(" "))
-  tab.resize(340, 600)
-  tab.visit("/")
+  tab = open_with_a_hundred_whistles()
   tab.click("Start from")
   (menu, item) = (tab.bounding_box(role(:menu)), tab.bounding_box(throw_away))
   expect menu.y <= item.y and item.y + item.height <= menu.y + menu.height <= 600.0

@@ -1,12 +1,8 @@
 // The breath pad, Keep blowing and Mute, and what the tuner shows for them.
-import test_tabs { BrowserTab, css, open_tab, wait }
-import ../helpers { breath_pad, drill_at, heard, silence }
+import test_tabs { css, open_tab, wait }
+import ../helpers { breath_pad, drill_at, heard, point_at_breath, silence }
 
 with test_tabs
-
-fn point_at_breath(tab: BrowserTab, percent: F64) {
-  tab.point_at(breath_pad, 40.0, tab.bounding_box(breath_pad).height * (1.0 - percent / 100.0))
-}
 
 test "the pointer's height sets the breath, which pushes the note into the upper octave" {
   tab = open_tab("/")

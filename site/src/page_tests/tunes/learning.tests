@@ -1,8 +1,8 @@
 // The mark on a sheet passes a note only when the player has played it.
 import test_tabs { BrowserTab, css, wait }
 import ../helpers {
-  breath_pad, card_for, drawn_in, heard, marked_note, move_hole, open_pattern, play, sheet_notes,
-  silence,
+  card_for, drawn_in, heard, marked_note, move_hole, open_pattern, play, point_at_breath,
+  sheet_notes, silence,
 }
 
 with test_tabs
@@ -78,8 +78,8 @@ test "the pad counts, by the pitch that its breath bends the note to" {
   tab = learn_buns()
   for hole in 1..=4 { tab.click("Cover hole {hole}") }
 
-  for (height, mark) in [(0.03, 1), (0.15, 2)] {
-    tab.point_at(breath_pad, 40.0, tab.bounding_box(breath_pad).height * (1.0 - height))
+  for (percent, mark) in [(3.0, 1), (15.0, 2)] {
+    point_at_breath(tab, percent)
     tab.pointer_down()
     wait(1s)
     expect heard(tab).starts_with("F♯5 −") and marked_note(tab) == mark

@@ -1,6 +1,8 @@
 // A tune's sheet shows how to play it on the whistle that's on the bench.
 import test_tabs { BrowserTab, css, wait }
-import ../helpers { choose, drawn_in, fingers_down, heard, move_hole, open_pattern, sheet_notes }
+import ../helpers {
+  choose, drawn_in, fingers_down, heard, move_hole, open_pattern, sheet_notes, storage,
+}
 
 with test_tabs
 
@@ -80,11 +82,11 @@ test "the sheet, the switch and the open list aren't saved, and aren't steps for
   tab = open_pattern(:plain)
   choose(tab, "A tin whistle in D")
   tab.reload()
-  stored = tab.stored_keys(:local).map(key => tab.stored(:local, key))
+  stored = storage(tab)
   for control in ["2 more for F♯5", "Easiest", "Learn it: Greensleeves"] { tab.click(control) }
 
   expect tab.is_disabled("Undo")
-  expect tab.stored_keys(:local).map(key => tab.stored(:local, key)) == stored
+  expect storage(tab) == stored
   tab.reload()
   expect tab.count(css("#sheet, .others")) == 0
     and tab.attribute("Closest", "aria-pressed") == "true"

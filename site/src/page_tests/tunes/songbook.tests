@@ -1,6 +1,6 @@
 // Which tunes a whistle can play, and how the page plays them.
 import test_tabs { BrowserTab, css, open_tab, wait }
-import ../helpers { card_for, drill_at, fingers_down, heard, open_pattern, silence }
+import ../helpers { card_for, choose, drill_at, fingers_down, heard, open_pattern, silence }
 
 with test_tabs
 
@@ -66,8 +66,7 @@ test "a tune goes by the chart's tolerance" {
 
 test "a note above the chart is played by blowing hard" {
   tab = open_tab("/")
-  tab.click("Start from")
-  tab.click("A tin whistle in D")
+  choose(tab, "A tin whistle in D")
   tab.click(css(".song", showing: "Joy to the World"))
   expect heard(tab) == "D6 +1¢ 1175.3 Hz" and fingers_down(tab) == "xxxxxx"
 }
