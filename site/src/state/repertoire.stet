@@ -1,7 +1,7 @@
 // How each tune would be played on the whistle that's on the bench.
 import ../rules/tunes { Compass, Preference, Tune }
 import ./charting
-import ./player
+import ./performer
 
 pub var preference = Preference.closest
 
@@ -10,6 +10,6 @@ pub live arrangements = Tune.all.map(tune => (tune, @compass.arrange(tune)))
 
 // A tune that's playing stops, or it would go on with the other fingerings.
 pub fn prefer(chosen: Preference) {
-  if chosen != @preference { player.stop_performing() }
+  if chosen != @preference { performer.stop() }
   @preference = chosen
 }

@@ -5,7 +5,7 @@ import ../rules/chart { Trial }
 import ../rules/fingering { Fingering, oddness, spelled, spoken }
 import ../rules/pitch { Pitch, cents_from, nearest_note }
 import ../state/charting
-import ../state/player
+import ../state/performer
 
 data Row {
   holes: Text,
@@ -76,7 +76,7 @@ view Listing() {
           "holes" => <button
             class="small holes"
             aria-label={spoken(row.fingering())}
-            on.click={player.puff(row.fingering(), :lower)}
+            on.click={performer.puff(row.fingering(), :lower)}
           >
             if row.holes.is_empty() { "No holes" } else { {row.holes} }
           </button>
@@ -85,7 +85,7 @@ view Listing() {
           "overblown" => <button
             class="small overblown"
             aria-label="{pitch.describe(row.overblown)} {spoken(row.fingering(), is_hard: true)}"
-            on.click={player.puff(row.fingering(), :upper)}
+            on.click={performer.puff(row.fingering(), :upper)}
           >
             {pitch.describe(row.overblown)}
           </button>

@@ -3,6 +3,8 @@ import ../rules/chart { Entry, Tolerance, Trial }
 import ../rules/fingering { oddness }
 import ../rules/pitch { Note, cents_from, nearest_note }
 import ../state/charting
+import ../state/hand
+import ../state/performer
 import ../state/player
 import ./diagram { Diagram }
 import ../rules/acoustics { Register }
@@ -135,8 +137,8 @@ view Card(trial: Trial, register: Register) {
   <button
     class="note-card plain"
     class.odd={is_odd}
-    aria-current={register == player.last_register and trial.fingering == player.fingers}
-    on.click={player.puff(trial.fingering, register)}
+    aria-current={register == player.last_register and trial.fingering == hand.fingers}
+    on.click={performer.puff(trial.fingering, register)}
   >
     <strong>{pitch.name(sounded)}</strong>
     if is_odd { <span class="tag">"odd"</span> }

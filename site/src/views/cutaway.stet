@@ -2,6 +2,7 @@
 import ../rules/acoustics
 import ../rules/air_column { Wave, millimeters }
 import ../rules/whistle { Hole }
+import ../state/hand
 import ../state/player
 import ../state/workshop
 import ./drawing { Scale, beak_x, foot_x, window_x }
@@ -27,7 +28,7 @@ live top = roof_y - finger_height * lettering.zoom
 live hole_xs = workshop.current.holes.map(hole => @scale.x_of(hole.position))
 live cap_xs = drawing.spread(@hole_xs, cap_gap * lettering.zoom)
 live register = player.tone?.register else :lower
-live outline = trace(acoustics.wave_of(workshop.current, player.fingers, @register), @scale)
+live outline = trace(acoustics.wave_of(workshop.current, hand.fingers, @register), @scale)
 
 // The wave's pressure along the tube as SVG points, about the line y = 0.
 fn trace(wave: Wave, drawn: Scale) -> Text {
@@ -112,7 +113,7 @@ view Mouthpiece() {
 
 // A cap moves aside if it's crowded, so a line joins it to the pad that covers its hole.
 view Finger(index: Size, hole: Hole) {
-  is_down = player.fingers.get(index) == true
+  is_down = hand.fingers.get(index) == true
   x = @scale.x_of(hole.position)
   cap_x = (@cap_xs.get(index) else x) - x
   half = @scale.size_of(hole.radius + whistle.min_gap / 3)

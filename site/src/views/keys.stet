@@ -1,6 +1,7 @@
 // The keys that cover the holes, both on the keyboard and on the screen.
 import browser
 import ../rules/breath
+import ../state/hand
 import ../state/player
 
 // These go by where a key is, so that both hands rest on the home row in any layout.
@@ -12,18 +13,23 @@ const opens_a_select: List<Text> = ["Enter", " ", "ArrowUp", "ArrowDown", "F4"]
 // The page never hears of a key that's let go while one of the browser's own menus is open.
 fn watch_keys() {
   window.on_keydown(event => notice(event), capture: true)
-  window.on_mousedown(event => if is_on(event, "select") { player.release_all_keys() })
-  window.on_contextmenu(_ => player.release_all_keys())
+  window.on_mousedown(event => if is_on(event, "select") { let_go_of_every_key() })
+  window.on_contextmenu(_ => let_go_of_every_key())
 }
 
 // This hears a key before anything else does, since it's held even if a menu keeps it for itself.
 fn notice(event: KeyboardEvent) {
   // A Mac doesn't report keys that are let go while Command is down.
-  if event.meta_key { return player.release_all_keys() }
-  if codes.find(event.code) is some(hole) { return player.hold_key(hole) }
+  if event.meta_key { return let_go_of_every_key() }
+  if codes.find(event.code) is some(hole) { return hand.note_key_down(hole) }
   if is_on(event, "select") and opens_a_select.has(event.key) and not event.repeat {
-    player.release_all_keys()
+    let_go_of_every_key()
   }
+}
+
+fn let_go_of_every_key() {
+  hand.release_all_keys()
+  player.blow_by_key(none)
 }
 
 pub fn key_down(event: KeyEvent) {
@@ -32,7 +38,7 @@ pub fn key_down(event: KeyEvent) {
   if event.in_text_field or event.ctrl or event.meta or event.alt { return }
   if codes.find(event.code) is some(hole) {
     event.prevent_default()
-    if not event.repeat { player.press_key(hole) }
+    if not event.repeat { player.finger_by_key(hole) }
   } else if event.code == "Space" {
     // A checkbox has no other key.
     if is_on(browser.event_of(event.handle), "[type=checkbox]") { return }
@@ -45,7 +51,7 @@ pub fn key_down(event: KeyEvent) {
 
 pub fn key_up(event: KeyEvent) {
   if codes.find(event.code) is some(hole) {
-    player.release_key(hole)
+    hand.release_key(hole)
   } else if event.code == "Space" {
     // Some browsers would otherwise press whichever button has the focus.
     if player.key_breath is not none { event.prevent_default() }
@@ -71,19 +77,19 @@ pub view Keys() {
         <button
           class="cap"
           aria-label="Cover hole {hole + 1}"
-          aria-pressed={player.fingers.get(hole) == true}
-          disabled={hole >= player.fingers.size}
+          aria-pressed={hand.fingers.get(hole) == true}
+          disabled={hole >= hand.fingers.size}
           on.pointerdown={
-            if event.button == 0 and hole < player.fingers.size { player.toggle_finger(hole) }
+            if event.button == 0 and hole < hand.fingers.size { player.finger_on_screen(hole) }
           }
-          on.click={if event.click_count == 0 { player.toggle_finger(hole) }}
+          on.click={if event.click_count == 0 { player.finger_on_screen(hole) }}
         >
           {cap}
         </button>
       }
     </div>
     <p>
-      if player.has_sticky_keys {
+      if hand.has_sticky_keys {
         "Tap keys to cover or open holes. "
       } else {
         "Hold keys to cover holes. "
@@ -92,9 +98,9 @@ pub view Keys() {
     </p>
     <button
       class="small toggle"
-      aria-pressed={player.has_sticky_keys}
+      aria-pressed={hand.has_sticky_keys}
       data-tip="For keyboards that can't hold many keys at once"
-      on.click={player.toggle_sticky_keys()}
+      on.click={hand.toggle_sticky_keys()}
     >
       "Sticky keys"
     </button>

@@ -2,6 +2,7 @@
 import icons { Icon }
 import ../rules/pitch { Note, note_name }
 import ../rules/tunes { Arrangement, Preference, Tune }
+import ../state/performer
 import ../state/player
 import ../state/repertoire
 import ./sheet
@@ -44,7 +45,7 @@ pub view PreferenceSwitch() {
 
 // A sheet that's closed gives the focus back to its tune, which may have locked since.
 view Song(tune: Tune, arrangement: Arrangement) {
-  is_playing = player.tune == tune
+  is_playing = performer.tune == tune
 
   match arrangement {
     :playable(steps) => {
@@ -52,7 +53,7 @@ view Song(tune: Tune, arrangement: Arrangement) {
         class="song plain"
         aria-pressed={is_playing}
         on.click={
-          if is_playing { player.stop_performing() } else { player.start_tune(tune, steps) }
+          if is_playing { performer.stop() } else { player.listen_to(tune, steps) }
         }
       >
         <Icon name={if is_playing { icons.square } else { icons.play }}/>
