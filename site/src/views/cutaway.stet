@@ -6,7 +6,7 @@ import ../state/hand
 import ../state/player
 import ../state/workshop
 import ./drawing { Scale, beak_x, foot_x, window_x }
-import ./keys
+import ./keyboard
 import ./lettering { Magnified }
 
 // The bore is drawn wider than it is, to give the wave room.
@@ -128,7 +128,7 @@ view Finger(index: Size, hole: Hole) {
     <Magnified x={cap_x} y={0.0}>
       <g class="tip">
         <rect x="-11" y="-43" width="22" height="26" rx="11"/>
-        <text y="-25">{keys.caps[index]}</text>
+        <text y="-25">{keyboard.caps[index]}</text>
       </g>
     </Magnified>
   </g>
