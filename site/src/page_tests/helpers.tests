@@ -135,13 +135,13 @@ pub fn checkbox(label: Str) -> Text { css("[type=checkbox][aria-label='{label}']
 pub const hole_keys: List<Text> = ["s", "d", "f", "j", "k", "l", ";"]
 
 // Holds the keys for a fingering such as "xo", blows for a time, and lets go.
-pub fn play(tab: BrowserTab, fingers: Str, time: Duration, is_hard: Bool = false) {
+pub fn play(tab: BrowserTab, fingers: Str, time: Duration, with_shift: Bool = false) {
   var keys = List<Text>()
   for hole, key in hole_keys {
     if fingers.bytes.get(hole) == 'x' { keys.push(key) }
   }
 
-  if is_hard { keys.push("shift") }
+  if with_shift { keys.push("shift") }
   keys.push("space")
   for key in keys { tab.key_down(key) }
 

@@ -54,7 +54,7 @@ test "through the longest tune, the next three notes stay in view with the keys 
   for _ in 0..26 {
     expect_ready_to_play(tab, width)
     marked = "#notes [aria-current=true]"
-    play(tab, drawn_in(tab, marked), 200ms, is_hard: tab.has_text(css(marked), "+"))
+    play(tab, drawn_in(tab, marked), 200ms, with_shift: tab.has_text(css(marked), "+"))
   }
 
   expect tab.is_visible("Start again") and tab.bounding_box(breath_pad) == pad

@@ -12,6 +12,7 @@ const speed_of_sound = 345_000.0
 const least_share_at_window = 0.5
 const highest_order_tried = 8
 
+// A normal breath sounds the lower register. "Blown hard" on the page is the upper.
 pub type Register = lower | upper
 
 pub fn pitch_of(whistle: Whistle, fingering: [Bool], register: Register) -> Pitch {

@@ -1,3 +1,6 @@
+// Fingerings, and how they're written and spoken.
+import ./acoustics { Register }
+
 // A fingering says which holes are covered, starting from the mouthpiece.
 pub type Fingering = List<Bool>
 
@@ -56,8 +59,8 @@ pub fn spelled(fingering: [Bool]) -> Text {
 }
 
 // Names the covered holes by their numbers on the bench, as in "covered: 1, 2, 4, blown hard".
-pub fn spoken(fingering: [Bool], is_hard: Bool = false) -> Text {
+pub fn spoken(fingering: [Bool], register: Register = :lower) -> Text {
   numbers = List.filled_by(fingering.size, hole => hole + 1).filter(number => fingering[number - 1])
   holes = if numbers.is_empty() { "none" } else { numbers.map(number => "{number}").join(", ") }
-  if is_hard { "covered: {holes}, blown hard" } else { "covered: {holes}" }
+  if register == :upper { "covered: {holes}, blown hard" } else { "covered: {holes}" }
 }

@@ -1,6 +1,6 @@
 // Some old tunes, and how to play them on a particular whistle.
 import ./acoustics { Register }
-import ./breath { Breath }
+import ./breath
 import ./chart { Tolerance, Trial, close_enough, closest }
 import ./fingering { Fingering, oddness }
 import ./pitch { Note, nearest_note }
@@ -20,7 +20,7 @@ pub table Tune | title: Str           | beat: Duration | score: Str {
 }
 
 // A way to sound a note.
-pub data Grip { fingering: Fingering, breath: Breath }
+pub data Grip { fingering: Fingering, register: Register }
 
 // Which grip to take for a note that has several.
 pub table Preference | label: Str {
@@ -80,17 +80,18 @@ fn easiest_grip(trials: [Trial], note: Note, tolerance: Tolerance) -> Grip? {
   claim every other: Grip {
     if sounds(trials, other, note, tolerance) {
       result is some(best)
-        and (oddness(best.fingering), best.breath) <= (oddness(other.fingering), other.breath)
+        and (oddness(best.fingering), best.register == :upper)
+          <= (oddness(other.fingering), other.register == :upper)
     }
   }
 
   normal = close_enough(trials, note, :lower, tolerance).map(trial => grip_of(trial, :lower))
   hard = close_enough(trials, note, :upper, tolerance).map(trial => grip_of(trial, :upper))
-  (normal + hard).min_by(grip => (oddness(grip.fingering), grip.breath))
+  (normal + hard).min_by(grip => (oddness(grip.fingering), grip.register == :upper))
 }
 
 fn grip_of(trial: Trial, register: Register) -> Grip {
-  Grip { fingering: trial.fingering, breath: breath.for_register(register) }
+  Grip { fingering: trial.fingering, register }
 }
 
 spec fn is_in_reach(trials: [Trial], note: Note, tolerance: Tolerance) -> Bool {
@@ -103,8 +104,8 @@ spec fn is_in_reach(trials: [Trial], note: Note, tolerance: Tolerance) -> Bool {
 spec fn sounds(trials: [Trial], grip: Grip, note: Note, tolerance: Tolerance) -> Bool {
   any trial in trials {
     trial.fingering == grip.fingering
-      and (grip.breath == breath.normal and (trial.pitch - 100 * note).abs() <= tolerance
-        or grip.breath == breath.hard and (trial.overblown - 100 * note).abs() <= tolerance)
+      and (grip.register == :lower and (trial.pitch - 100 * note).abs() <= tolerance
+        or grip.register == :upper and (trial.overblown - 100 * note).abs() <= tolerance)
   }
 }
 
@@ -151,7 +152,11 @@ pub proof fn sheet_tells_the_truth(
       and compass.arrange(tune) returns arrangement
       and arrangement is :playable(steps) {
     every step in steps {
-      if breath.blow(whistle, step.grip.fingering, step.grip.breath) returns heard {
+      if breath.blow(
+        whistle,
+        step.grip.fingering,
+        breath.for_register(step.grip.register),
+      ) returns heard {
         (heard.pitch - 100 * step.note).abs() <= tolerance
       }
     }

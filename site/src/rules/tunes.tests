@@ -6,7 +6,11 @@ fn arranged(built: Whistle, tune: Tune) -> Arrangement {
 }
 
 fn notes_heard(built: Whistle, steps: [Step]) -> List<Note> {
-  steps.map(step => nearest_note(breath.blow(built, step.grip.fingering, step.grip.breath).pitch))
+  steps.map(
+    step => nearest_note(
+      breath.blow(built, step.grip.fingering, breath.for_register(step.grip.register)).pitch
+    )
+  )
 }
 
 test "a score is read by letter, sharp and length" {
@@ -22,7 +26,7 @@ test "a tune that can't be played says which notes it lacks" {
 test "a tin whistle plays a scale, with its top note blown hard" {
   :playable(steps) = arranged(tin_whistle(), :world) else panic("it has a major scale")
   expect notes_heard(tin_whistle(), steps[..8]) == [86, 85, 83, 81, 79, 78, 76, 74]
-  expect steps[0].grip.breath == breath.hard and steps[0].time == 600ms
+  expect steps[0].grip.register == :upper and steps[0].time == 600ms
 }
 
 test "whatever is playable keeps the tune's intervals" (plan: Plan, preference: Preference) {
@@ -50,22 +54,22 @@ test "a tune isn't locked on a whistle that has its notes over two octaves up" {
 }
 
 // The easiest grip for D6, of fingerings that are this many cents from it at each breath.
-fn easiest_of(ways: [(Str, Int, Int)]) -> (Text, Breath)? {
+fn easiest_of(ways: [(Str, Int, Int)]) -> (Text, Register)? {
   trials = ways.map(((spelling, normal, hard)) => Trial {
     fingering: fingers(spelling),
     pitch: 8600 + normal,
     overblown: 8600 + hard,
   })
 
-  easiest_grip(trials, 86, 25).map(grip => (fingering.spelled(grip.fingering), grip.breath))
+  easiest_grip(trials, 86, 25).map(grip => (fingering.spelled(grip.fingering), grip.register))
 }
 
 test "Easiest goes by oddness, then breath, then closeness, and then the first hole to differ" {
-  expect easiest_of([("oxo", 0, 1200), ("xxx", -1200, 25)]) == ("●●●", breath.hard)
-  expect easiest_of([("oxo", 0, 1200), ("xxx", -1200, 26)]) == ("○●○", breath.normal)
-  expect easiest_of([("xxx", -1200, 0), ("ooo", 25, 1200)]) == ("○○○", breath.normal)
-  expect easiest_of([("xoo", -9, 1200), ("ooo", 8, 1200)]) == ("○○○", breath.normal)
-  expect easiest_of([("ooo", 8, 1200), ("xoo", -8, 1200)]) == ("●○○", breath.normal)
+  expect easiest_of([("oxo", 0, 1200), ("xxx", -1200, 25)]) == ("●●●", :upper)
+  expect easiest_of([("oxo", 0, 1200), ("xxx", -1200, 26)]) == ("○●○", :lower)
+  expect easiest_of([("xxx", -1200, 0), ("ooo", 25, 1200)]) == ("○○○", :lower)
+  expect easiest_of([("xoo", -9, 1200), ("ooo", 8, 1200)]) == ("○○○", :lower)
+  expect easiest_of([("ooo", 8, 1200), ("xoo", -8, 1200)]) == ("●○○", :lower)
   expect easiest_of([("ooo", 26, -26)]) is none
 }
 

@@ -20,8 +20,7 @@ pub live is_performing = perform.running
 // Puts the fingers down, leaves them there, and blows for a moment.
 pub fn puff(wanted: Fingering, register: Register) {
   @tune = none
-  grip = Grip { fingering: wanted, breath: breath.for_register(register) }
-  perform([(grip, puff_time)])
+  perform([(Grip { fingering: wanted, register }, puff_time)])
 }
 
 pub fn play(chosen: Tune, steps: List<Step>) {
@@ -34,7 +33,7 @@ action perform(notes: List<(Grip, Duration)>) {
 
   for (grip, time) in notes {
     hand.place_fingers(grip.fingering)
-    @page_breath = grip.breath
+    @page_breath = breath.for_register(grip.register)
     await sleep(time - tonguing_time)
     @page_breath = none
     await sleep(tonguing_time)

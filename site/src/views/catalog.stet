@@ -7,7 +7,9 @@ import ../rules/pitch { Pitch, cents_from, nearest_note }
 import ../state/charting
 import ../state/performer
 
+// The table draws `holes`, which is the fingering as ● and ○.
 data Row {
+  fingering: Fingering,
   holes: Text,
   note: Text,
   cents: Int,
@@ -21,6 +23,7 @@ pub Row is fields.Fields
 
 fn row_for(trial: Trial, is_charted: Bool) -> Row {
   Row {
+    fingering: trial.fingering,
     holes: spelled(trial.fingering),
     note: pitch.name(trial.pitch),
     cents: cents_from(nearest_note(trial.pitch), trial.pitch),
@@ -30,8 +33,6 @@ fn row_for(trial: Trial, is_charted: Bool) -> Row {
     charted: if is_charted { "Yes" } else { "No" },
   }
 }
-
-fn Row.fingering(self) -> Fingering { @holes.chars.list().map(hole => hole == '●') }
 
 pub view Catalog() {
   var is_open = false
@@ -75,17 +76,17 @@ view Listing() {
         match field {
           "holes" => <button
             class="small holes"
-            aria-label={spoken(row.fingering())}
-            on.click={performer.puff(row.fingering(), :lower)}
+            aria-label={spoken(row.fingering)}
+            on.click={performer.puff(row.fingering, :lower)}
           >
-            if row.holes.is_empty() { "No holes" } else { {row.holes} }
+            if row.fingering.is_empty() { "No holes" } else { {row.holes} }
           </button>
           "cents" => "{pitch.tuning(row.pitch)}"
           "pitch" => "{pitch.in_hertz(row.pitch)}"
           "overblown" => <button
             class="small overblown"
-            aria-label="{pitch.describe(row.overblown)} {spoken(row.fingering(), is_hard: true)}"
-            on.click={performer.puff(row.fingering(), :upper)}
+            aria-label="{pitch.describe(row.overblown)} {spoken(row.fingering, :upper)}"
+            on.click={performer.puff(row.fingering, :upper)}
           >
             {pitch.describe(row.overblown)}
           </button>

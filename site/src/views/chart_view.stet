@@ -1,4 +1,5 @@
 // The fingering chart, with a card for each note.
+import ../rules/acoustics { Register }
 import ../rules/chart { Entry, Tolerance, Trial }
 import ../rules/fingering { oddness }
 import ../rules/pitch { Note, cents_from, nearest_note }
@@ -7,7 +8,6 @@ import ../state/hand
 import ../state/performer
 import ../state/player
 import ./diagram { Diagram }
-import ../rules/acoustics { Register }
 
 const tolerances: List<Tolerance> = [10, 25, 40]
 const blanks_per_cell = 6
@@ -149,7 +149,7 @@ view Card(trial: Trial, register: Register) {
     </span>
     // This is drawn above the figures but read after them, so that no hole's number runs into
     // theirs.
-    <Diagram covered={trial.fingering} is_hard={register == :upper}/>
+    <Diagram covered={trial.fingering} register={register}/>
     <Ticks note={note} register={register} best={cents_from(note, sounded)}/>
   </button>
 }

@@ -1,7 +1,6 @@
 // The sheet of the tune that's being learned. It's drawn just above the finger keys.
 import icons { Icon }
 import page
-import ../rules/breath
 import ../rules/fingering { oddness, spoken }
 import ../rules/pitch { note_name }
 import ../rules/tunes { Arrangement, Step, Tune }
@@ -36,7 +35,7 @@ fn announcement(arrangement: Arrangement, mark: Size) -> Text {
     :lacking(notes) => songbook.needs(notes)
     :playable(steps) => {
       step = steps.get(mark) else return praise
-      blown = if step.grip.breath == breath.hard { "blown hard" } else { "blown normally" }
+      blown = if step.grip.register == :upper { "blown hard" } else { "blown normally" }
       "{note_name(step.note)} {spoken(step.grip.fingering)}, {blown}, note {mark + 1} of {steps.size}"
     }
   }
@@ -98,8 +97,6 @@ view OpenSheet(tune: Tune, arrangement: Arrangement) {
 }
 
 view SheetNote(index: Size, step: Step) {
-  is_hard = step.grip.breath == breath.hard
-
   <li
     class.odd={oddness(step.grip.fingering) > 0}
     class.played={index < lesson.mark}
@@ -107,10 +104,10 @@ view SheetNote(index: Size, step: Step) {
   >
     <strong>
       {note_name(step.note)}
-      if is_hard { <span aria-hidden="true">"+"</span> }
+      if step.grip.register == :upper { <span aria-hidden="true">"+"</span> }
     </strong>
     // As on a card, the holes are read last, so that their numbers don't run into the beats.
     <small>{step.beats.with_noun("beat", "beats")}</small>
-    <Diagram covered={step.grip.fingering} is_hard={is_hard}/>
+    <Diagram covered={step.grip.fingering} register={step.grip.register}/>
   </li>
 }

@@ -52,9 +52,7 @@ view Song(tune: Tune, arrangement: Arrangement) {
       <button
         class="song plain"
         aria-pressed={is_playing}
-        on.click={
-          if is_playing { performer.stop() } else { player.listen_to(tune, steps) }
-        }
+        on.click={if is_playing { performer.stop() } else { player.listen_to(tune, steps) }}
       >
         <Icon name={if is_playing { icons.square } else { icons.play }}/>
         <strong>{tune.title}</strong>

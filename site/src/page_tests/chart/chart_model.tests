@@ -100,15 +100,15 @@ fn expected_card(tried: [Tried], note: Int, tolerance: Int) -> Text? {
 // A card's list of others, with what a screen reader is told of each.
 data Offer { title: Text, others: List<Text> }
 
-fn expected_offers(tried: [Tried], is_hard: Bool, tolerance: Int) -> List<Offer> {
+fn expected_offers(tried: [Tried], register: Register, tolerance: Int) -> List<Offer> {
   offers = List.filled_by(128, note => {
     near = closest_first(tried, note, tolerance)
     others = near[min(1, near.size)..].sorted_by(
       it => (oddness(it.fingers), it.miss(note), it.open_holes())
     )
     Offer {
-      title: "{pitch.note_name(note)}{if is_hard { " blown hard" } else { "" }}",
-      others: others.map(it => "{it.card(note)} {fingering.spoken(it.fingers, is_hard: is_hard)}"),
+      title: "{pitch.note_name(note)}{if register == :upper { " blown hard" } else { "" }}",
+      others: others.map(it => "{it.card(note)} {fingering.spoken(it.fingers, register)}"),
     }
   })
 
@@ -147,7 +147,7 @@ fn follow(changes: [Change]) {
       == expected_cards(normal, hard, "blow hard", tolerance)
     expect tab.texts(css("{hard_part} > ol > li > .note-card"))
       == expected_cards(hard, normal, "blow normally", tolerance)
-    offers = expected_offers(normal, false, tolerance) + expected_offers(hard, true, tolerance)
+    offers = expected_offers(normal, :lower, tolerance) + expected_offers(hard, :upper, tolerance)
     opened = expect_list_follows(tab, offers, opened)
   }
 }

@@ -27,7 +27,7 @@ test "only the right note, held for long enough by the player, moves the mark" {
   play(tab, "xxxooo", 1s)
   for _ in 0..2 { play(tab, "xxxxoo", 150ms) }
 
-  play(tab, "xxxxoo", 1s, is_hard: true)
+  play(tab, "xxxxoo", 1s, with_shift: true)
   tab.click(card_for("F♯5"))
   wait(1s)
   tab.click("Hot Cross Buns Hear it")
@@ -141,7 +141,7 @@ test "a tune that locks starts from its first note when it's playable again" {
   tab = open_pattern(:tin)
   tab.click("±40¢")
   tab.click("Learn it: Für Elise")
-  play(tab, "xxxoxo", 300ms, is_hard: true)
+  play(tab, "xxxoxo", 300ms, with_shift: true)
   expect marked_note(tab) == 2
   tab.click("±25¢")
   expect told(tab) == "Needs F6"
