@@ -1,7 +1,10 @@
 // Taking a whole whistle down or up a semitone.
 import ./whistle { Length, Whistle }
 
-pub type Direction = lower | higher
+pub table Direction | label: Str {
+  down              | "Lower"
+  up                | "Higher"
+}
 
 // The twelfth root of two, as a fraction. It rounds every measurement as the root itself would.
 const root = 1_059_463_094
@@ -46,7 +49,7 @@ pub fn transpose(before: Whistle, direction: Direction) -> Transposed? {
 
   // A press never does nothing, or goes the wrong way.
   claim if result is some(after) {
-    if direction == :lower {
+    if direction == :down {
       after.whistle.length > before.length
     } else {
       after.whistle.length < before.length
@@ -61,18 +64,18 @@ pub fn transpose(before: Whistle, direction: Direction) -> Transposed? {
 
 fn scaled(tenths: Int, allowance: Int, direction: Direction) -> Int {
   (times, over) = match direction {
-    :lower => (root, one)
-    :higher => (one, root)
+    :down => (root, one)
+    :up => (one, root)
   }
 
   ((tenths + allowance) * times + over / 2) / over - allowance
 }
 
-// The ticket's sum with its figures written out, where the root is taken as 1.059463094.
+// README.md's sum for Lower and Higher, with its figures written out.
 spec fn semitone_away(tenths: Int, added: Int, direction: Direction) -> Int {
   twice = match direction {
-    :lower => 2 * (tenths + added) * 1_059_463_094 / 1_000_000_000
-    :higher => 2 * (tenths + added) * 1_000_000_000 / 1_059_463_094
+    :down => 2 * (tenths + added) * 1_059_463_094 / 1_000_000_000
+    :up => 2 * (tenths + added) * 1_000_000_000 / 1_059_463_094
   }
 
   (twice + 1) / 2 - added

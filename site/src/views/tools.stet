@@ -21,8 +21,8 @@ pub view Tools() {
         step={1}
       />
       <div class="pair">
-        <KeyChange label="Lower" way="down" direction={:lower}/>
-        <KeyChange label="Higher" way="up" direction={:higher}/>
+        <TransposeButton direction={:down}/>
+        <TransposeButton direction={:up}/>
       </div>
       <button class="small" disabled={@is_full} on.click={workshop.drill_next()}>
         <Icon class="drill-icon" name={icons.drill}/>"Drill a hole"
@@ -36,14 +36,14 @@ pub view Tools() {
   </div>
 }
 
-view KeyChange(label: Str, way: Str, direction: Direction) {
+view TransposeButton(direction: Direction) {
   <button
     class="small"
-    data-tip="Take the whole whistle {way} a semitone"
+    data-tip="Take the whole whistle {direction.name} a semitone"
     disabled={not workshop.can_transpose(direction)}
     on.click={workshop.transpose(direction)}
   >
-    {label}
+    {direction.label}
   </button>
 }
 
