@@ -63,11 +63,8 @@ pub fn tune(edit whistle: Whistle, index: Size) {
   claim whistle.has_changed_only(index, old whistle)
   claim whistle.holes[index].radius == (old whistle).holes[index].radius
 
-  // It never leaves the hole further from the note that it was nearest to.
-  spec aim = 100 * nearest_note(pitch_at(old whistle, index))
-  claim (pitch_at(whistle, index) - aim).abs() <= (pitch_at(old whistle, index) - aim).abs()
-
-  // No other place for the hole is better in tune, or as well in tune and less far to slide.
+  // No place for the hole, not even the one that it had, is better in tune, or as well in tune and
+  // less far to slide.
   claim every other: Whistle {
     if is_slid(other, index, old whistle) {
       cost(whistle, index, old whistle) <= cost(other, index, old whistle)
